@@ -2,8 +2,10 @@
 
 pub module
 
+import ./failure
 import ./layout/features
 
 pub type Generation = features.Generation
 pub type Feature = features.Feature
 pub type Access = features.Access
+pub type Error = failure.Error

@@ -1,0 +1,28 @@
+// The driver's only calls to the card, with the card's refusals turned into failures.
+
+import /device { Card, block_size }
+import /failure { Error }
+
+pub fn zeros(count: Int) -> List<u8> { List.filled(count * block_size, u8(0)) }
+
+pub fn read(first_block: Size, count: Size) -> List<u8> {
+  var bytes = zeros(count)
+  read_into(first_block, edit bytes)
+  bytes
+}
+
+pub fn read_into(first_block: Size, edit into: [u8]) {
+  if Card.read(first_block, edit into) is not :done { fail Error.card_failed }
+}
+
+pub fn write(first_block: Size, data: [u8]) {
+  match Card.write(first_block, data) {
+    :done => {}
+    :write_protected => fail Error.write_protected
+    :failed | :timed_out | :canceled | :malformed => fail Error.card_failed
+  }
+}
+
+pub fn flush() {
+  if Card.flush() is not :done { fail Error.card_failed }
+}
