@@ -10,3 +10,25 @@ A volume has three words of feature flags. The word that a bit is in tells a dri
 | optional | may write | directory indexes | 2 |
 | needed to write | may only read | wide sizes | 2 |
 | needed to read | must refuse | inline data | 3 |
+
+## Records
+A record describes one file or directory.
+
+| Offset | Size | Holds |
+|-|-|-|
+| 0 | 2 | The record's length |
+| 2 | 1 | 1 for a file, 2 for a directory |
+| 3 | 1 | The name's length |
+| 4 | 4 | A file's size in bytes, or a directory's in blocks |
+| 8 | 8 | The revision. Every driver raises it whenever it changes the contents |
+| 16 | 9 | The tree that holds the contents |
+| 25 | up to 255 | The name, in UTF-8. It has no `/` or NUL, and isn't `.` or `..` |
+| | up to 1,536 | Fields, each of which is a tag (2 bytes), a length (2) and a value |
+
+A driver carries over the fields that it doesn't know, unchanged and in order.
+
+| Tag | The field |
+|-|-|
+| 0x0000 to 0x3FFF | belongs to the format |
+| 0x4000 to 0x7FFF | belongs to an application |
+| 0x8000 to 0xFFFF | belongs to the format, and its value begins with a tree. Whichever driver removes the record frees that tree |

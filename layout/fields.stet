@@ -1,0 +1,88 @@
+// The tagged fields at the end of a record, which is where each generation puts its additions.
+
+import /failure { Error }
+
+pub const max_fields_size = 1536
+const heading_size = 4
+
+pub data Field { tag: u16, value: List<u8> }
+
+pub fn Field.size(self) -> Int { heading_size + @value.size }
+
+// Any driver can free such a field's blocks, without knowing what they're for.
+pub fn Field.owns_tree(self) -> Bool { @tag >= 0x8000 }
+
+// The only ways to change these are `set` and `remove`, which touch a single tag.
+pub type Fields { pub readonly all: List<Field> }
+
+Fields is Equal
+
+pub fn Fields.new() -> Fields { Fields { all: [] } }
+
+pub fn Fields.get(self, tag: u16) -> [u8]? {
+  field = try @all.first_where(field => field.tag == tag)
+  field.value[..]
+}
+
+// Returns false, and changes nothing, if the record has no room for the value.
+pub fn Fields.set(edit self, tag: u16, value: [u8]) -> Bool {
+  claim @all == if result { (old self).without(tag) + [Field { tag, value }] } else { old @all }
+
+  others = @all.sum(field => if field.tag == tag { 0 } else { field.size() })
+  if others + heading_size + value.size > max_fields_size { return false }
+
+  @remove(tag)
+  @all.push(Field { tag, value })
+  true
+}
+
+pub fn Fields.remove(edit self, tag: u16) {
+  claim @all == (old self).without(tag)
+
+  @all.retain(field => field.tag != tag)
+}
+
+pub spec fn Fields.without(self, tag: u16) -> [Field] { @all.filter(field => field.tag != tag) }
+
+pub fn Fields.decode(bytes: [u8]) -> Fields {
+  // With the claim on `encode`, this says that what's read is written back byte for byte.
+  claim if succeeds { encoding(result.all) == bytes }
+
+  if bytes.size > max_fields_size { fail Error.damaged("a record has too many fields") }
+
+  var all = List<Field>(), at = 0
+  while at < bytes.size {
+    invariant 0 <= at <= bytes.size and encoding(all) == bytes[..at]
+
+    length = bytes.le16(at + 2) else fail Error.damaged("a field is cut short")
+    end = at + heading_size + length
+    if end > bytes.size { fail Error.damaged("a field is cut short") }
+
+    all.push(Field { tag: bytes.load_le16(at), value: bytes[at + heading_size..end] })
+    at = end
+  }
+
+  Fields { all }
+}
+
+pub fn Fields.encode(self, edit out: List<u8>) {
+  claim out == old out + encoding(@all)
+
+  for done, field in @all {
+    invariant out == old out + encoding(@all[..done])
+
+    out.put_le16(field.tag)
+    out.put_le16(u16(field.value.size))
+    out.extend(field.value)
+  }
+}
+
+pub spec fn encoding(fields: [Field]) -> [u8] {
+  last = fields.last() else return []
+  encoding(fields[..fields.size - 1])
+    + two_bytes(last.tag)
+    + two_bytes(last.value.size)
+    + last.value
+}
+
+spec fn two_bytes(n: Int) -> [u8] { [u8.wrap(n), u8.wrap(n / 256)] }
