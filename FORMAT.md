@@ -2,6 +2,24 @@
 
 Numbers are unsigned and little-endian. A block is 4,096 bytes, and a checksum is CRC-32C.
 
+## The header
+Blocks 0 and 1 are two copies of the header. Of those with the right magic and checksum, the one with the higher sequence number counts. They're all that mounting reads.
+
+| Offset | Size | Holds |
+|-|-|-|
+| 0 | 8 | `HYTTE-FS` |
+| 8 | 8 | The sequence number, which each change raises |
+| 16 | 12 | The three words of flags. A driver looks at these before anything below |
+| 28 | 4 | The volume's size in blocks |
+| 32 | 4 | How many blocks are in use, apart from the headers and the bitmap |
+| 36 | 4 | How many of those belong to directories' trees |
+| 40 | 4 | The bit of the bitmap where the search for a free block resumes |
+| 44 | 4 | How many pages of the bitmap have been started. The rest count as empty |
+| 48 | 80 | Spare. Every driver carries these over |
+| 128 | 1,856 | The root directory's record, whose name is empty |
+| 1,984 | 2,108 | A bit for each page of the bitmap, which says which of its two copies counts |
+| 4,092 | 4 | The checksum of the rest |
+
 ## Flags
 A volume has three words of feature flags. The word that a bit is in tells a driver what to do if it doesn't know that bit.
 

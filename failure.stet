@@ -1,6 +1,13 @@
 // Every way that a call of the driver can fail.
 
-pub type Error = card_failed | write_protected | damaged(what: Text)
+pub type Error =
+  | card_failed
+  | write_protected
+  | damaged(what: Text)
+  | not_formatted
+  | already_formatted
+  | unsupported_card_size
+  | refused
 
 Error is Shown {
   fn text(self) -> Text {
@@ -8,6 +15,10 @@ Error is Shown {
       :card_failed => "the card didn't answer"
       :write_protected => "the card is write-protected"
       :damaged(what) => "the card is damaged: {what}"
+      :not_formatted => "the card has no volume, or both of its headers are damaged"
+      :already_formatted => "the card already has a volume"
+      :unsupported_card_size => "a card has to be from 64 KiB to 2 TiB"
+      :refused => "the volume has a feature that this driver can't read"
     }
   }
 }

@@ -1,7 +1,17 @@
 // The driver's only calls to the card, with the card's refusals turned into failures.
 
+import crc
 import /device { Card, block_size }
 import /failure { Error }
+
+// A block that no pointer leads to ends with its own checksum.
+pub const seal_at = block_size - 4
+
+pub fn checksum(block: [u8]) -> u32 { crc.crc32c(0, block) }
+
+pub fn seal(edit block: [u8]) { block.store_le32(seal_at, checksum(block[..seal_at])) }
+
+pub fn is_sealed(block: [u8]) -> Bool { block.load_le32(seal_at) == checksum(block[..seal_at]) }
 
 pub fn zeros(count: Int) -> List<u8> { List.filled(count * block_size, u8(0)) }
 

@@ -1,0 +1,139 @@
+// The volume's header. Writing it is what makes a change happen.
+
+import /device { Card, block_size }
+import /failure { Error }
+import /layout/features { Flags, Generation, can_understand }
+import /layout/records { Record }
+import ./blocks
+
+pub const header_copies = 2
+const min_blocks = 16
+const max_blocks = 1 << 29  // 2 TiB, for which `page_sides` has enough bits.
+
+const magic = "HYTTE-FS"
+const sequence_at = 8
+const flags_at = 16
+const block_count_at = 28
+const used_blocks_at = 32
+const directory_blocks_at = 36
+const search_from_at = 40
+const started_pages_at = 44
+const spare_at = 48
+const root_at = 128
+const page_sides_at = 1984
+
+pub data Header {
+  sequence: u64 = 0,
+  flags: Flags,
+  block_count: u32,
+  used_blocks: u32 = 0,
+  directory_blocks: u32 = 0,
+  search_from: u32 = 0,
+  started_pages: u32 = 0,
+  spare: List<u8> = List.filled(root_at - spare_at, u8(0)),
+  root: Record = Record { kind: :directory, name: "" },
+  page_sides: List<u8> = List.filled(blocks.seal_at - page_sides_at, u8(0)),
+}
+
+// The copies differ if the last change was interrupted, or if one has decayed.
+pub data Found { header: Header, copies_agree: Bool }
+
+pub fn read(generation: Generation) -> Found {
+  claim if succeeds { can_understand(generation, result.header.flags) }
+
+  copies = read_copies()
+  bytes = newest_intact(copies) else fail Error.not_formatted
+
+  // The flags come first, since a feature that this driver lacks may lay the rest out differently.
+  flags = decode_flags(bytes)
+  if flags.access_for(generation) is :refused { fail Error.refused }
+
+  header = decode(bytes, flags)
+  if not (min_blocks <= header.block_count <= min(max_blocks, Card.block_count())) {
+    fail Error.damaged("the volume doesn't fit the card")
+  }
+
+  Found { header, copies_agree: copies[..block_size] == copies[block_size..] }
+}
+
+// One copy is safely on the card before the other is touched, so a power cut tears one at most.
+pub fn write(header: Header) {
+  bytes = header.encode()
+  for block in 0..header_copies {
+    blocks.write(block, bytes)
+    blocks.flush()
+  }
+}
+
+// Never replaces a volume, since an old device would otherwise wipe any that it can't read.
+pub fn format(flags: Flags) {
+  block_count = Card.block_count()
+  if not (min_blocks <= block_count <= max_blocks) { fail Error.unsupported_card_size }
+  if newest_intact(read_copies()) is not none { fail Error.already_formatted }
+
+  write(Header { flags, block_count: u32(block_count) })
+}
+
+fn read_copies() -> List<u8> {
+  if Card.block_count() < header_copies { fail Error.not_formatted }
+  blocks.read(0, header_copies)
+}
+
+fn newest_intact(copies: [u8]) -> [u8]? {
+  first = copies[..block_size]
+  second = copies[block_size..]
+  match (is_intact(first), is_intact(second)) {
+    (true, true) if second.load_le64(sequence_at) > first.load_le64(sequence_at) => second
+    (true, _) => first
+    (false, true) => second
+    (false, false) => none
+  }
+}
+
+fn is_intact(bytes: [u8]) -> Bool { bytes.starts_with(magic) and blocks.is_sealed(bytes) }
+
+fn decode_flags(bytes: [u8]) -> Flags {
+  Flags {
+    optional: bytes.load_le32(flags_at),
+    needed_to_write: bytes.load_le32(flags_at + 4),
+    needed_to_read: bytes.load_le32(flags_at + 8),
+  }
+}
+
+fn decode(bytes: [u8], flags: Flags) -> Header {
+  root = Record.decode(bytes[root_at..page_sides_at])
+  if root.kind is not :directory { fail Error.damaged("the root isn't a directory") }
+
+  Header {
+    sequence: bytes.load_le64(sequence_at),
+    flags,
+    block_count: bytes.load_le32(block_count_at),
+    used_blocks: bytes.load_le32(used_blocks_at),
+    directory_blocks: bytes.load_le32(directory_blocks_at),
+    search_from: bytes.load_le32(search_from_at),
+    started_pages: bytes.load_le32(started_pages_at),
+    spare: bytes[spare_at..root_at],
+    root,
+    page_sides: bytes[page_sides_at..blocks.seal_at],
+  }
+}
+
+fn Header.encode(self) -> List<u8> {
+  var bytes = copy magic.bytes
+  bytes.put_le64(@sequence)
+  for word in [@flags.optional, @flags.needed_to_write, @flags.needed_to_read] {
+    bytes.put_le32(word)
+  }
+
+  for count in [@block_count, @used_blocks, @directory_blocks, @search_from, @started_pages] {
+    bytes.put_le32(count)
+  }
+
+  bytes.extend(@spare)
+  bytes.extend(@root.encode())
+  bytes.grow_to(page_sides_at, 0)
+  bytes.extend(@page_sides)
+  bytes.grow_to(block_size, 0)
+  blocks.seal(edit bytes)
+  bytes
+}

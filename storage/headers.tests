@@ -1,0 +1,59 @@
+import /device { MemoryCard }
+
+with Card = MemoryCard.new(16)
+
+test "a card is formatted once" {
+  expect read(:first) fails :not_formatted
+  format(Flags { optional: 6 })
+  expect read(:first) == Found {
+    header: Header { flags: Flags { optional: 6 }, block_count: 16 },
+    copies_agree: true,
+  }
+
+  expect format(Flags {}) fails :already_formatted
+}
+
+test "a card of an unsupported size isn't formatted" {
+  with Card = MemoryCard.new(each(0, 15, max_blocks + 1)) {
+    expect format(Flags {}) fails :unsupported_card_size
+    expect read(:third) fails :not_formatted
+  }
+}
+
+test "every part of a header reads back" {
+  var header = Header {
+    sequence: 1,
+    flags: Flags { optional: 2, needed_to_write: 3, needed_to_read: 1 },
+    block_count: 16,
+    used_blocks: 4,
+    directory_blocks: 5,
+    search_from: 6,
+    started_pages: 7,
+  }
+
+  header.spare.fill(8)
+  header.page_sides.fill(9)
+  write(header)
+  expect read(:third).header == header
+}
+
+test "the newer copy counts, unless it's torn" {
+  format(Flags {})
+  block = each(0, 1)
+  var newer = Header { sequence: 1, flags: Flags {}, block_count: 16 }.encode()
+  blocks.write(block, newer)
+  expect read(:first).header.sequence == 1 and not read(:first).copies_agree
+
+  newer[3000] ^= 1
+  blocks.write(block, newer)
+  expect read(:first).header.sequence == 0
+}
+
+test "a header with a new layout is refused, and isn't mistaken for damage or a blank card" {
+  var bytes = Header { flags: Flags { needed_to_read: 2 }, block_count: 16 }.encode()
+  bytes[block_count_at..].fill(0xff)
+  blocks.seal(edit bytes)
+  blocks.write(0, bytes)
+  expect read(:third) fails :refused
+  expect format(Flags {}) fails :already_formatted
+}
