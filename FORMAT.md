@@ -29,6 +29,9 @@ A volume has three words of feature flags. The word that a bit is in tells a dri
 | needed to write | may only read | wide sizes | 2 |
 | needed to read | must refuse | inline data | 3 |
 
+## The bitmap
+The bitmap follows the headers, and has a page for every 32,736 blocks of the volume. Page p is in block 2 + 2p or the one after it, and is 4,092 bytes of bits and then their checksum. Bit 0, the lowest of the first byte, is set if the first block after the bitmap is in use.
+
 ## Records
 A record describes one file or directory.
 

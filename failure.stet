@@ -8,6 +8,7 @@ pub type Error =
   | already_formatted
   | unsupported_card_size
   | refused
+  | full
 
 Error is Shown {
   fn text(self) -> Text {
@@ -19,6 +20,7 @@ Error is Shown {
       :already_formatted => "the card already has a volume"
       :unsupported_card_size => "a card has to be from 64 KiB to 2 TiB"
       :refused => "the volume has a feature that this driver can't read"
+      :full => "the card is full"
     }
   }
 }
