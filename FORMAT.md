@@ -53,3 +53,11 @@ A driver carries over the fields that it doesn't know, unchanged and in order.
 | 0x0000 to 0x3FFF | belongs to the format |
 | 0x4000 to 0x7FFF | belongs to an application |
 | 0x8000 to 0xFFFF | belongs to the format, and its value begins with a tree. Whichever driver removes the record frees that tree |
+
+## Making a change
+Nothing that's in use is overwritten, so there's no journal for a driver to replay, which one that may only read couldn't do.
+1. If the headers differ, flush, write the one that counts over the other, and flush.
+2. Write the new blocks to free space, and each changed page of the bitmap over its idle copy. Flush.
+3. Write the first header, flush, write the second, and flush.
+
+A change has to leave as many blocks free as the directories' trees take up, so that there's always room to remove something.

@@ -9,6 +9,7 @@ pub type Error =
   | unsupported_card_size
   | refused
   | full
+  | read_only
 
 Error is Shown {
   fn text(self) -> Text {
@@ -21,6 +22,7 @@ Error is Shown {
       :unsupported_card_size => "a card has to be from 64 KiB to 2 TiB"
       :refused => "the volume has a feature that this driver can't read"
       :full => "the card is full"
+      :read_only => "this driver may only read the volume"
     }
   }
 }

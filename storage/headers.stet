@@ -35,8 +35,8 @@ pub data Header {
   page_sides: List<u8> = List.filled(blocks.seal_at - page_sides_at, u8(0)),
 }
 
-// The copies differ if the last change was interrupted, or if one has decayed.
-pub data Found { header: Header, copies_agree: Bool }
+// A copy lags if the last change was interrupted, or if it has decayed.
+pub data Found { header: Header, lagging_copy: Size? }
 
 pub fn read(generation: Generation) -> Found {
   claim if succeeds { can_understand(generation, result.header.flags) }
@@ -53,7 +53,16 @@ pub fn read(generation: Generation) -> Found {
     fail Error.damaged("the volume doesn't fit the card")
   }
 
-  Found { header, copies_agree: copies[..block_size] == copies[block_size..] }
+  lagging_copy = copies.chunks(block_size).list().find_where(other => other != bytes)
+  Found { header, lagging_copy }
+}
+
+// Has to come before a change, which may overwrite blocks that the lagging copy leads to.
+pub fn Found.mend(self) {
+  block = @lagging_copy else return
+  blocks.flush()  // If the last flush failed, the good copy may only be in the card's cache.
+  blocks.write(block, @header.encode())
+  blocks.flush()
 }
 
 // One copy is safely on the card before the other is touched, so a power cut tears one at most.

@@ -7,7 +7,7 @@ test "a card is formatted once" {
   format(Flags { optional: 6 })
   expect read(:first) == Found {
     header: Header { flags: Flags { optional: 6 }, block_count: 16 },
-    copies_agree: true,
+    lagging_copy: none,
   }
 
   expect format(Flags {}) fails :already_formatted
@@ -42,11 +42,14 @@ test "the newer copy counts, unless it's torn" {
   block = each(0, 1)
   var newer = Header { sequence: 1, flags: Flags {}, block_count: 16 }.encode()
   blocks.write(block, newer)
-  expect read(:first).header.sequence == 1 and not read(:first).copies_agree
+  expect read(:first).header.sequence == 1 and read(:first).lagging_copy == 1 - block
 
   newer[3000] ^= 1
   blocks.write(block, newer)
   expect read(:first).header.sequence == 0
+
+  read(:first).mend()
+  expect read(:first).header.sequence == 0 and read(:first).lagging_copy is none
 }
 
 test "a header with a new layout is refused, and isn't mistaken for damage or a blank card" {

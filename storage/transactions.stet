@@ -1,0 +1,116 @@
+// A change to a volume, which reaches the card whole or not at all.
+
+import /device { block_size }
+import /failure { Error }
+import /layout/features { Flags, Generation, can_preserve }
+import /layout/pointer { Pointer }
+import /layout/records { Record }
+import ./blocks
+import ./headers { Header }
+import ./space { Space }
+import ./views { View }
+
+const max_unwritten_blocks = 1024
+
+// Dropping one without `commit` abandons it, as it has only written to free space.
+pub unique type Transaction {
+  pub view: View,
+  pub root: Record,
+  pub flags: Flags,
+  pub directory_blocks: Int,
+  space: Space,
+}
+
+pub fn Transaction.begin(generation: Generation) -> Transaction {
+  claim before blocks.write(_, _) { is_cleared_to_write(generation) }
+  claim if succeeds { is_cleared_to_write(generation) }
+
+  found = headers.read(generation)
+  header = found.header
+  if header.flags.access_for(generation) is not :read_write { fail Error.read_only }
+
+  found.mend()
+  Transaction {
+    view: View.new(generation, header),
+    root: header.root,
+    flags: header.flags,
+    directory_blocks: header.directory_blocks,
+    space: Space.new(header),
+  }
+}
+
+// The header was read during this call, and when it was last read, it had no feature that this
+// generation can't preserve.
+pub spec fn is_cleared_to_write(generation: Generation) -> Bool {
+  last headers.read returned found and can_preserve(generation, found.header.flags)
+}
+
+// Lets a large write fail before it has filled the card.
+pub fn Transaction.ensure_room(self, block_count: Int) {
+  if block_count > @space.available { fail Error.full }
+}
+
+// Holds the block in memory for now, since one change often replaces the same block many times.
+pub fn Transaction.add_block(edit self, take bytes: List<u8>) -> Pointer {
+  require bytes.size == block_size
+
+  if @view.unwritten.size >= max_unwritten_blocks { @write_held_blocks() }
+  pointer = Pointer { block: u32(@space.allocate(1).first), checksum: blocks.checksum(bytes) }
+  @view.unwritten[pointer.block] = bytes
+  pointer
+}
+
+// Writes whole blocks straight from the caller's memory, with one request for each free run.
+pub fn Transaction.add_blocks(edit self, data: [u8]) -> List<Pointer> {
+  require data.size % block_size == 0
+
+  var pointers = List<Pointer>(), rest = data
+  while not rest.is_empty() {
+    run = @space.allocate(rest.size / block_size)
+    blocks.write(run.first, rest[..run.count * block_size])
+    for block in run.first..run.first + run.count {
+      pointers.push(Pointer { block: u32(block), checksum: blocks.checksum(rest[..block_size]) })
+      rest = rest[block_size..]
+    }
+  }
+
+  pointers
+}
+
+pub fn Transaction.free_block(edit self, pointer: Pointer) {
+  if pointer.is_hole() { return }
+  @space.free(pointer.block)
+  _ = @view.unwritten.swap_remove(pointer.block)
+}
+
+pub fn Transaction.commit(take self) {
+  // A removal copies each directory block once at most, so this much room is enough for any.
+  if @space.capacity - @space.used < @directory_blocks { fail Error.full }
+
+  sequence = @view.header.sequence.checked_add(1)
+  var header = Header {
+    ..@view.header,
+    sequence: sequence else fail Error.damaged("the sequence number is impossibly high"),
+    flags: @flags,
+    root: @root,
+    directory_blocks: u32.of(@directory_blocks) else fail Error.damaged("a count is wrong"),
+  }
+
+  @write_held_blocks()
+  @space.save(edit header)
+  blocks.flush()
+  headers.write(header)
+}
+
+fn Transaction.write_held_blocks(edit self) {
+  var run = List<u8>()
+  for block in @view.unwritten.keys().sorted() {
+    run.extend(@view.unwritten.get(block) else panic("it's one of the keys"))
+    if not @view.unwritten.has(block + 1) {
+      blocks.write(Int(block) + 1 - run.size / block_size, run)
+      run.clear()
+    }
+  }
+
+  @view.unwritten.clear()
+}

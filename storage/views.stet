@@ -1,0 +1,77 @@
+// A volume as one call of one driver sees it. Nothing here can write to the card.
+
+import /device { block_size }
+import /failure { Error }
+import /layout/features { Feature, Generation }
+import /layout/pointer { Pointer }
+import ./blocks
+import ./headers { Header }
+
+const max_cached_blocks = 1024
+
+// It's dropped when the call ends, so nothing is remembered across another driver's turn.
+pub type View {
+  pub readonly generation: Generation,
+  pub readonly header: Header,
+  cache: Map<Pointer, List<u8>> = Map(),
+  internal unwritten: Map<u32, List<u8>> = Map(),  // A transaction's new blocks.
+}
+
+pub fn View.new(generation: Generation, take header: Header) -> View { View { generation, header } }
+
+pub fn View.open(generation: Generation) -> View {
+  View.new(generation, headers.read(generation).header)
+}
+
+// Whether the volume has the feature turned on, and this driver knows it.
+pub fn View.supports(self, feature: Feature) -> Bool {
+  @generation.knows(feature) and @header.flags.has(feature)
+}
+
+pub fn View.read_block(edit self, pointer: Pointer) -> List<u8> {
+  if pointer.is_hole() { return blocks.zeros(1) }
+  if (@unwritten.get(pointer.block) else @cache.get(pointer)) is some(block) { return block }
+
+  block = blocks.read(pointer.block, 1)
+  verify(pointer, block)
+  if @cache.size >= max_cached_blocks { @cache.clear() }
+  @cache[pointer] = block
+  block
+}
+
+// Reads blocks that lie side by side with one request, straight into the caller's memory.
+pub fn View.read_blocks(edit self, pointers: [Pointer], edit into: [u8]) {
+  require into.size == pointers.size * block_size
+
+  var start = 0
+  while start < pointers.size {
+    first = pointers[start]
+    var end = start + 1
+    if @is_on_card(first) {
+      while pointers.get(end) is some(next)
+          and Int(next.block) == first.block + (end - start)
+          and @is_on_card(next) {
+        end += 1
+      }
+
+      blocks.read_into(first.block, edit into[start * block_size..end * block_size])
+      for at in start..end {
+        verify(pointers[at], into[at * block_size..(at + 1) * block_size])
+      }
+    } else {
+      into[start * block_size..end * block_size].copy_from(@read_block(first))
+    }
+
+    start = end
+  }
+}
+
+fn View.is_on_card(self, pointer: Pointer) -> Bool {
+  not pointer.is_hole() and not @unwritten.has(pointer.block)
+}
+
+fn verify(pointer: Pointer, block: [u8]) {
+  if blocks.checksum(block) != pointer.checksum {
+    fail Error.damaged("block {pointer.block} fails its checksum")
+  }
+}
