@@ -1,0 +1,182 @@
+// A run of bytes that's kept in a tree of blocks. A change copies the blocks that it touches.
+
+import /device { block_size }
+import /layout/pointer { Height, Pointer, Tree, hole, max_height, pointer_size }
+import ./blocks
+import ./transactions { Transaction }
+import ./views { View }
+
+const fanout = block_size / pointer_size
+
+pub const max_size = reach(max_height)
+
+// How many bytes a tree of this height holds.
+fn reach(height: Height) -> Int { block_size * fanout.pow(height) }
+
+// The share of a read or a write that falls to one child of a node. `offset` is a position in the
+// child, and `from..to` is a range of the caller's bytes.
+data Share { slot: Int, offset: Int, from: Int, to: Int }
+
+fn shares(height: Height, offset: Int, size: Int) -> List<Share> {
+  child_reach = reach(height - 1)
+  var all = List<Share>()
+  for slot in offset / child_reach..(offset + size).ceil_div(child_reach) {
+    start = max(offset, slot * child_reach)
+    end = min(offset + size, (slot + 1) * child_reach)
+    all.push(Share {
+      slot,
+      offset: start - slot * child_reach,
+      from: start - offset,
+      to: end - offset,
+    })
+  }
+
+  all
+}
+
+// The shares that can go between the card and the caller's memory together, with no copy.
+fn bulk_range(height: Height, all: [Share]) -> (Int, Int) {
+  if height > 1 or all.size < 2 { return (0, 0) }
+
+  last = all[all.size - 1]
+  (Int(all[0].offset > 0), all.size - Int(last.to - last.from < block_size))
+}
+
+fn child(node: [u8], slot: Int) -> Pointer { Pointer.load(node, slot * pointer_size) }
+
+fn subtree(node: [u8], slot: Int, height: Height) -> Tree {
+  Tree { root: child(node, slot), height: height - 1 }
+}
+
+pub fn read(edit view: View, tree: Tree, offset: Size, edit into: [u8]) {
+  held = if tree.root.is_hole() { 0 } else { (reach(tree.height) - offset).clamp(0, into.size) }
+  into[held..].fill(0)
+  if held == 0 { return }
+
+  block = view.read_block(tree.root)
+  if tree.height == 0 { return into[..held].copy_from(block[offset..offset + held]) }
+
+  all = shares(tree.height, offset, held)
+  (start, end) = bulk_range(tree.height, all)
+  if start < end {
+    pointers = all[start..end].map(share => child(block, share.slot))
+    view.read_blocks(pointers, edit into[all[start].from..all[end - 1].to])
+  }
+
+  for share in all[..start] + all[end..] {
+    lower = subtree(block, share.slot, tree.height)
+    read(edit view, lower, share.offset, edit into[share.from..share.to])
+  }
+}
+
+pub fn write(edit tx: Transaction, edit tree: Tree, offset: Size, data: [u8]) {
+  require offset + data.size <= max_size
+
+  if data.is_empty() { return }
+  tx.ensure_room(data.size / block_size)
+  while reach(tree.height) < offset + data.size { raise(edit tx, edit tree) }
+  tree.root = write_within(edit tx, tree, offset, data)
+}
+
+fn raise(edit tx: Transaction, edit tree: Tree) {
+  tree.height += 1
+  if tree.root.is_hole() { return }
+
+  var node = blocks.zeros(1)
+  tree.root.store(edit node, 0)
+  tree.root = tx.add_block(node)
+}
+
+// Returns the tree's new root.
+fn write_within(edit tx: Transaction, tree: Tree, offset: Int, data: [u8]) -> Pointer {
+  if tree.height == 0 and data.size == block_size { return replace_block(edit tx, tree.root, data) }
+
+  var block = tx.view.read_block(tree.root)
+  if tree.height == 0 {
+    block[offset..offset + data.size].copy_from(data)
+    return replace_block(edit tx, tree.root, block)
+  }
+
+  all = shares(tree.height, offset, data.size)
+  (start, end) = bulk_range(tree.height, all)
+  if start < end {
+    for at, pointer in tx.add_blocks(data[all[start].from..all[end - 1].to]) {
+      slot = all[start + at].slot
+      tx.free_block(child(block, slot))
+      pointer.store(edit block, slot * pointer_size)
+    }
+  }
+
+  for share in all[..start] + all[end..] {
+    lower = subtree(block, share.slot, tree.height)
+    pointer = write_within(edit tx, lower, share.offset, data[share.from..share.to])
+    pointer.store(edit block, share.slot * pointer_size)
+  }
+
+  replace_block(edit tx, tree.root, block)
+}
+
+fn replace_block(edit tx: Transaction, previous: Pointer, take bytes: List<u8>) -> Pointer {
+  tx.free_block(previous)
+  tx.add_block(bytes)
+}
+
+// Frees everything past `size`, which then reads as zeros.
+pub fn truncate(edit tx: Transaction, edit tree: Tree, size: Size) {
+  if size == 0 or tree.root.is_hole() { return free(edit tx, replace(edit tree, Tree {})) }
+  if size >= reach(tree.height) { return }
+
+  while tree.height > 0 and size <= reach(tree.height - 1) {
+    node = tx.view.read_block(tree.root)
+    free_children(edit tx, node, 1, tree.height)
+    tx.free_block(tree.root)
+    tree = subtree(node, 0, tree.height)
+  }
+
+  tree.root = cut(edit tx, tree, size)
+}
+
+// Returns the root of a tree of the same height that has only the first `size` bytes.
+fn cut(edit tx: Transaction, tree: Tree, size: Int) -> Pointer {
+  if tree.root.is_hole() or size == reach(tree.height) { return tree.root }
+
+  var block = tx.view.read_block(tree.root)
+  if tree.height == 0 {
+    block[size..].fill(0)
+  } else {
+    child_reach = reach(tree.height - 1)
+    last = (size - 1) / child_reach
+    free_children(edit tx, block, last + 1, tree.height)
+    block[(last + 1) * pointer_size..].fill(0)
+    pointer = cut(edit tx, subtree(block, last, tree.height), size - last * child_reach)
+    pointer.store(edit block, last * pointer_size)
+  }
+
+  replace_block(edit tx, tree.root, block)
+}
+
+pub fn free(edit tx: Transaction, tree: Tree) {
+  if tree.height > 0 and not tree.root.is_hole() {
+    node = tx.view.read_block(tree.root)
+    free_children(edit tx, node, 0, tree.height)
+  }
+
+  tx.free_block(tree.root)
+}
+
+fn free_children(edit tx: Transaction, node: [u8], first_slot: Int, height: Height) {
+  for slot in first_slot..fanout {
+    if not child(node, slot).is_hole() { free(edit tx, subtree(node, slot, height)) }
+  }
+}
+
+// How many blocks a tree with no holes takes up, if this many of them hold data.
+pub fn blocks_needed(data_blocks: Size) -> Int {
+  var total: Int = data_blocks, level: Int = data_blocks
+  while level > 1 {
+    level = level.ceil_div(fanout)
+    total += level
+  }
+
+  total
+}
