@@ -57,6 +57,9 @@ A driver carries over the fields that it doesn't know, unchanged and in order.
 | 0x4000 to 0x7FFF | belongs to an application |
 | 0x8000 to 0xFFFF | belongs to the format, and its value begins with a tree. Whichever driver removes the record frees that tree |
 
+## Directories
+Each block of a directory has the total length of its records (2 bytes), and then one record or more, in no order. A new record goes in the last block, and a gap is filled from there, so an empty directory has no blocks.
+
 ## Making a change
 Nothing that's in use is overwritten, so there's no journal for a driver to replay, which one that may only read couldn't do.
 1. If the headers differ, flush, write the one that counts over the other, and flush.

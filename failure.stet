@@ -10,6 +10,7 @@ pub type Error =
   | refused
   | full
   | read_only
+  | not_a_directory
 
 Error is Shown {
   fn text(self) -> Text {
@@ -23,6 +24,7 @@ Error is Shown {
       :refused => "the volume has a feature that this driver can't read"
       :full => "the card is full"
       :read_only => "this driver may only read the volume"
+      :not_a_directory => "the path needs a directory where there's a file"
     }
   }
 }

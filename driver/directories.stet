@@ -1,0 +1,154 @@
+// A directory that's open for lookups and edits.
+
+import /device { block_size }
+import /failure { Error }
+import /layout/pointer { Tree }
+import /layout/records { Record }
+import /storage/transactions { Transaction }
+import /storage/trees
+import /storage/views { View }
+
+const records_at = 2
+const room_in_block = block_size - records_at
+const blocks_per_request = 32
+
+// Edits don't touch `record`. They only reach it through `close`, which raises its revision.
+pub type Directory { pub readonly record: Record, tree: Tree, block_count: Size }
+
+// A record, and where it is. It's good until its directory is next edited.
+pub type Slot { pub readonly record: Record, block: Size, from: Size, to: Size }
+
+pub fn Directory.open(view: View, record: Record) -> Directory {
+  if record.kind is not :directory { fail Error.not_a_directory }
+  if record.size > view.header.block_count { fail Error.damaged("a directory is too large") }
+
+  Directory { record, tree: record.tree, block_count: record.size }
+}
+
+// Returns the directory's new record.
+pub fn Directory.close(take self, edit tx: Transaction) -> Record {
+  var record = @record
+  record.mark_changed()
+  record.tree = @tree
+  record.size = u32(@block_count)
+  tx.directory_blocks += trees.blocks_needed(@block_count) - trees.blocks_needed(@record.size)
+  record
+}
+
+pub fn Directory.find(self, edit view: View, name: Str) -> Slot? {
+  @scan(edit view, (block, packed) => find_in_block(block, packed, name))
+}
+
+pub fn Directory.each_record(self, edit view: View, visit: fn(Record) fails Error) {
+  @each_encoded(edit view, (_, bytes) => visit(Record.decode(bytes)))
+}
+
+// The directory mustn't have the record's name yet.
+pub fn Directory.add(edit self, edit tx: Transaction, record: Record) {
+  var packed = record.encode(), block = @block_count
+  if block > 0 {
+    last = @read_block(edit tx.view, block - 1)
+    if last.size + packed.size <= room_in_block { (packed, block) = (last + packed, block - 1) }
+  }
+
+  @write_block(edit tx, block, packed)
+  @block_count = block + 1
+}
+
+pub fn Directory.replace(edit self, edit tx: Transaction, slot: Slot, record: Record) {
+  require record.name == slot.record.name
+
+  before = @read_block(edit tx.view, slot.block)
+  after = concat([before[..slot.from], record.encode(), before[slot.to..]])
+  if after.size <= room_in_block { return @write_block(edit tx, slot.block, after) }
+
+  @remove(edit tx, slot)
+  @add(edit tx, record)
+}
+
+// Fills the gap from the last block, so that a directory shrinks as it empties.
+pub fn Directory.remove(edit self, edit tx: Transaction, slot: Slot) {
+  var packed = @read_block(edit tx.view, slot.block)
+  packed.remove_range(slot.from, slot.to)
+  last = @block_count - 1
+  if slot.block == last { return @write_last_block(edit tx, packed) }
+
+  donor = @read_block(edit tx.view, last)
+  var moved = 0
+  while moved < donor.size {
+    length = records.length_of(donor[moved..])
+    if packed.size + moved + length > room_in_block { break }
+    moved += length
+  }
+
+  @write_block(edit tx, slot.block, packed + donor[..moved])
+  if moved > 0 { @write_last_block(edit tx, donor[moved..]) }
+}
+
+fn find_in_block(block: Size, packed: [u8], name: Str) -> Slot? {
+  var from = 0
+  while from < packed.size {
+    to = from + records.length_of(packed[from..])
+    if records.name_of(packed[from..]) == name.bytes {
+      return Slot { record: Record.decode(packed[from..]), block, from, to }
+    }
+
+    from = to
+  }
+
+  none
+}
+
+// Offers each block's number and records to `search`, until it finds something.
+fn Directory.scan(self, edit view: View, search: fn(Size, [u8]) -> Slot? fails Error) -> Slot? {
+  var buffer = List.filled(min(@block_count, blocks_per_request) * block_size, u8(0))
+  for first in 0..@block_count by blocks_per_request {
+    count = min(blocks_per_request, @block_count - first)
+    trees.read(edit view, @tree, first * block_size, edit buffer[..count * block_size])
+    for at in 0..count {
+      if search(first + at, records_in(buffer[at * block_size..])) is some(slot) { return slot }
+    }
+  }
+
+  none
+}
+
+// Visits each record's bytes, with the number of its block.
+fn Directory.each_encoded(self, edit view: View, visit: fn(Size, [u8]) fails Error) {
+  _ = @scan(edit view, (block, packed) => {
+    var rest = packed
+    while not rest.is_empty() {
+      length = records.length_of(rest)
+      visit(block, rest[..length])
+      rest = rest[length..]
+    }
+
+    none
+  })
+}
+
+fn records_in(block: [u8]) -> [u8] {
+  size = Int(block.load_le16(0))
+  if not (1 <= size <= room_in_block) { fail Error.damaged("a directory's block is malformed") }
+  block[records_at..records_at + size]
+}
+
+fn Directory.read_block(self, edit view: View, block: Size) -> List<u8> {
+  var bytes = [u8(0); block_size]
+  trees.read(edit view, @tree, block * block_size, edit bytes)
+  records_in(bytes)
+}
+
+fn Directory.write_block(edit self, edit tx: Transaction, block: Size, packed: [u8]) {
+  var bytes = [u8(0); block_size]
+  bytes.store_le16(0, u16(packed.size))
+  bytes[records_at..records_at + packed.size].copy_from(packed)
+  trees.write(edit tx, edit @tree, block * block_size, bytes)
+}
+
+fn Directory.write_last_block(edit self, edit tx: Transaction, packed: [u8]) {
+  if not packed.is_empty() { return @write_block(edit tx, @block_count - 1, packed) }
+
+  @block_count -= 1
+  trees.truncate(edit tx, edit @tree, @block_count * block_size)
+}
