@@ -11,6 +11,11 @@ pub type Error =
   | full
   | read_only
   | not_a_directory
+  | not_a_file
+  | missing
+  | exists
+  | invalid_path
+  | unknown_feature
 
 Error is Shown {
   fn text(self) -> Text {
@@ -25,6 +30,11 @@ Error is Shown {
       :full => "the card is full"
       :read_only => "this driver may only read the volume"
       :not_a_directory => "the path needs a directory where there's a file"
+      :not_a_file => "the path leads to a directory, and not to a file"
+      :missing => "there's no such file or directory"
+      :exists => "something already has that name"
+      :invalid_path => "the path isn't valid for this call"
+      :unknown_feature => "this driver is too old for that feature"
     }
   }
 }

@@ -1,0 +1,74 @@
+// Following a path down from the root, and carrying an edit back up to it.
+
+import /failure { Error }
+import /layout/records { Record, max_name_size }
+import /storage/transactions { Transaction }
+import /storage/views { View }
+import ./directories { Directory, Slot }
+
+pub fn is_valid_name(name: Str) -> Bool {
+  1 <= name.size <= max_name_size
+    and name != "."
+    and name != ".."
+    and not name.has('/')
+    and not name.has(0)
+}
+
+// Every path starts at the root, so slashes at its ends make no difference.
+pub fn parse(path: Str) -> List<Str> {
+  names = path.split('/').filter(name => not name.is_empty())
+  if not names.all(is_valid_name) { fail Error.invalid_path }
+  names
+}
+
+pub fn find(edit view: View, names: [Str]) -> Record? {
+  var record = view.header.root
+  for name in names {
+    slot = try Directory.open(view, record).find(edit view, name)
+    record = slot.record
+  }
+
+  record
+}
+
+// Each directory above holds a pointer to the one below, so they all change too.
+pub fn edit_directory(
+  edit tx: Transaction,
+  names: [Str],
+  change: fn(edit Transaction, edit Directory) fails Error,
+) {
+  var directory = Directory.open(tx.view, tx.root), above = List<(Directory, Slot)>()
+  for name in names {
+    slot = directory.find(edit tx.view, name) else fail Error.missing
+    above.push((replace(edit directory, Directory.open(tx.view, slot.record)), slot))
+  }
+
+  change(edit tx, edit directory)
+
+  while above.pop() is some((parent, slot)) {
+    record = replace(edit directory, parent).close(edit tx)
+    directory.replace(edit tx, slot, record)
+  }
+
+  tx.root = directory.close(edit tx)
+}
+
+// Passes `change` the directory that the path ends in, and the path's last name.
+pub fn edit_parent(
+  edit tx: Transaction,
+  names: [Str],
+  change: fn(edit Transaction, edit Directory, Str) fails Error,
+) {
+  name = names.last() else fail Error.invalid_path
+  edit_directory(edit tx, names[..names.size - 1], (edit inner, edit directory) => {
+    change(edit inner, edit directory, name)
+  })
+}
+
+// Gives the record the path's last name, which has to be free.
+pub fn attach(edit tx: Transaction, names: [Str], record: Record) {
+  edit_parent(edit tx, names, (edit inner, edit directory, name) => {
+    if directory.find(edit inner.view, name) is not none { fail Error.exists }
+    directory.add(edit inner, Record { ..record, name })
+  })
+}
