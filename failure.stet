@@ -16,6 +16,9 @@ pub type Error =
   | exists
   | invalid_path
   | unknown_feature
+  | too_large
+  | over_max_bytes
+  | not_empty
 
 Error is Shown {
   fn text(self) -> Text {
@@ -35,6 +38,9 @@ Error is Shown {
       :exists => "something already has that name"
       :invalid_path => "the path isn't valid for this call"
       :unknown_feature => "this driver is too old for that feature"
+      :too_large => "the file is too large for this driver or this volume"
+      :over_max_bytes => "the file is larger than max_bytes"
+      :not_empty => "the directory isn't empty"
     }
   }
 }

@@ -4,6 +4,7 @@ pub module
 
 import ./device { Card }
 import ./driver/directories { Directory }
+import ./driver/files
 import ./driver/paths
 import ./failure
 import ./layout/features { Flags }
@@ -17,7 +18,11 @@ pub type Feature = features.Feature
 pub type Access = features.Access
 pub type Error = failure.Error
 
-pub type Kind = file(size: Size) | directory
+pub type Kind =
+  | file(size: Size)
+  | oversized_file  // Too large for this driver to measure or read.
+  | directory
+
 pub data Entry { name: Text, kind: Kind }
 
 // One generation's driver for the card that's provided. It keeps nothing of the card between calls,
@@ -44,18 +49,18 @@ pub fn access(generation: Generation) -> Access fails Error uses Card {
 
 // Returns none if nothing has that path.
 pub fn Volume.stat(self, path: Str) -> Kind? fails Error uses Card {
-  @inspect(path, (edit _, record) => some(kind_of(record))) catch :missing { none }
+  @inspect(path, (edit view, record) => some(kind_of(view, record))) catch :missing { none }
 }
 
 // Lists a directory in the order of its names.
 pub fn Volume.list(self, path: Str) -> List<Entry> fails Error uses Card {
   var entries = List<Entry>()
   @inspect(path, (edit view, record) => {
-    Directory.open(view, record).each_record(edit view, child => {
+    for child in Directory.open(view, record).records(edit view) {
       // A name such as "../x" could lead a caller who copies files astray.
       if not paths.is_valid_name(child.name) { fail Error.damaged("a name isn't valid") }
-      entries.push(Entry { name: child.name, kind: kind_of(child) })
-    })
+      entries.push(Entry { name: child.name, kind: kind_of(view, child) })
+    }
   })
 
   entries.sort_by(entry => entry.name[..])
@@ -65,6 +70,67 @@ pub fn Volume.list(self, path: Str) -> List<Entry> fails Error uses Card {
 pub fn Volume.make_directory(self, path: Str) fails Error uses Card {
   names = paths.parse(path)
   @change((edit tx) => paths.attach(edit tx, names, Record { kind: :directory, name: "" }))
+}
+
+// Reads a whole file. It has a limit because a file with holes can be larger than its card.
+pub fn Volume.read(self, path: Str, max_bytes: Size = 1 << 30) -> List<u8> fails Error uses Card {
+  @inspect(path, (edit view, record) => {
+    size = files.size_of(view, record) else fail Error.too_large
+    if size > max_bytes { fail Error.over_max_bytes }
+    files.read(edit view, record, 0, size)
+  })
+}
+
+// Returns fewer than `count` bytes only where the file ends.
+pub fn Volume.read_at(self, path: Str, offset: Size, count: Size) -> List<u8> fails Error
+    uses Card {
+  @inspect(path, (edit view, record) => files.read(edit view, record, offset, count))
+}
+
+// Creates a file, or replaces its contents and keeps its fields.
+pub fn Volume.write(self, path: Str, data: [u8]) fails Error uses Card {
+  @edit_record(path, create: true, (edit tx, edit record) => {
+    files.resize(edit tx, edit record, 0)
+    files.write(edit tx, edit record, 0, data)
+  })
+}
+
+// Writes into a file that exists. A gap past its end reads as zeros, and takes no space.
+pub fn Volume.write_at(self, path: Str, offset: Size, data: [u8]) fails Error uses Card {
+  @edit_record(path, (edit tx, edit record) => files.write(edit tx, edit record, offset, data))
+}
+
+// Cuts a file short, or lengthens it with zeros.
+pub fn Volume.resize(self, path: Str, size: Size) fails Error uses Card {
+  @edit_record(path, (edit tx, edit record) => files.resize(edit tx, edit record, size))
+}
+
+// Moves a file or a directory, with its fields. It never replaces anything.
+pub fn Volume.rename(self, from: Str, to: Str) fails Error uses Card {
+  source = paths.parse(from)
+  target = paths.parse(to)
+  if target.size > source.size and target[..source.size] == source { fail :invalid_path }
+
+  @change((edit tx) => {
+    record = paths.detach(edit tx, source)
+    paths.attach(edit tx, target, record)
+  })
+}
+
+// Removes a file or an empty directory. This works even on a full card.
+pub fn Volume.remove(self, path: Str) fails Error uses Card {
+  names = paths.parse(path)
+  @change((edit tx) => paths.remove(edit tx, names))
+}
+
+fn Volume.edit_record(
+  self,
+  path: Str,
+  create: Bool = false,
+  apply: fn(edit Transaction, edit Record) fails Error,
+) {
+  names = paths.parse(path)
+  @change((edit tx) => paths.edit_record(edit tx, names, create, apply))
 }
 
 fn Volume.inspect<T: Owned>(self, path: Str, look: fn(edit View, Record) -> T fails Error) -> T {
@@ -82,9 +148,7 @@ fn Volume.change(self, apply: fn(edit Transaction) fails Error) {
   tx.commit()
 }
 
-fn kind_of(record: Record) -> Kind {
-  match record.kind {
-    :directory => :directory
-    :file => :file(record.size)
-  }
+fn kind_of(view: View, record: Record) -> Kind {
+  if record.kind is :directory { return :directory }
+  if files.size_of(view, record) is some(size) { :file(size) } else { :oversized_file }
 }

@@ -39,8 +39,10 @@ pub fn Directory.find(self, edit view: View, name: Str) -> Slot? {
   @scan(edit view, (block, packed) => find_in_block(block, packed, name))
 }
 
-pub fn Directory.each_record(self, edit view: View, visit: fn(Record) fails Error) {
-  @each_encoded(edit view, (_, bytes) => visit(Record.decode(bytes)))
+pub fn Directory.records(self, edit view: View) -> List<Record> {
+  var all = List<Record>()
+  @each_encoded(edit view, (_, bytes) => all.push(Record.decode(bytes)))
+  all
 }
 
 // The directory mustn't have the record's name yet.

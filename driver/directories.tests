@@ -38,8 +38,7 @@ test "a directory agrees with a plain map, and takes no space once it's empty" (
       }
     }
 
-    var listed = List<Record>()
-    directory.each_record(edit tx.view, record => listed.push(record))
+    listed = directory.records(edit tx.view)
     expect listed.sorted_by(record => record.name)
       == model.values().sorted_by(record => record.name)
   }

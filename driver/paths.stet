@@ -1,8 +1,10 @@
 // Following a path down from the root, and carrying an edit back up to it.
 
 import /failure { Error }
+import /layout/pointer { Tree }
 import /layout/records { Record, max_name_size }
 import /storage/transactions { Transaction }
+import /storage/trees
 import /storage/views { View }
 import ./directories { Directory, Slot }
 
@@ -32,18 +34,18 @@ pub fn find(edit view: View, names: [Str]) -> Record? {
 }
 
 // Each directory above holds a pointer to the one below, so they all change too.
-pub fn edit_directory(
+fn edit_directory<T: Owned>(
   edit tx: Transaction,
   names: [Str],
-  change: fn(edit Transaction, edit Directory) fails Error,
-) {
+  change: fn(edit Transaction, edit Directory) -> T fails Error,
+) -> T {
   var directory = Directory.open(tx.view, tx.root), above = List<(Directory, Slot)>()
   for name in names {
     slot = directory.find(edit tx.view, name) else fail Error.missing
     above.push((replace(edit directory, Directory.open(tx.view, slot.record)), slot))
   }
 
-  change(edit tx, edit directory)
+  outcome = change(edit tx, edit directory)
 
   while above.pop() is some((parent, slot)) {
     record = replace(edit directory, parent).close(edit tx)
@@ -51,14 +53,15 @@ pub fn edit_directory(
   }
 
   tx.root = directory.close(edit tx)
+  outcome
 }
 
 // Passes `change` the directory that the path ends in, and the path's last name.
-pub fn edit_parent(
+fn edit_parent<T: Owned>(
   edit tx: Transaction,
   names: [Str],
-  change: fn(edit Transaction, edit Directory, Str) fails Error,
-) {
+  change: fn(edit Transaction, edit Directory, Str) -> T fails Error,
+) -> T {
   name = names.last() else fail Error.invalid_path
   edit_directory(edit tx, names[..names.size - 1], (edit inner, edit directory) => {
     change(edit inner, edit directory, name)
@@ -70,5 +73,51 @@ pub fn attach(edit tx: Transaction, names: [Str], record: Record) {
   edit_parent(edit tx, names, (edit inner, edit directory, name) => {
     if directory.find(edit inner.view, name) is not none { fail Error.exists }
     directory.add(edit inner, Record { ..record, name })
+  })
+}
+
+// Takes a record out of its directory, and leaves its blocks in use.
+pub fn detach(edit tx: Transaction, names: [Str]) -> Record {
+  edit_parent(edit tx, names, (edit inner, edit directory, name) => {
+    slot = directory.find(edit inner.view, name) else fail Error.missing
+    directory.remove(edit inner, slot)
+    slot.record
+  })
+}
+
+pub fn remove(edit tx: Transaction, names: [Str]) {
+  record = detach(edit tx, names)
+  if record.kind is :directory and record.size > 0 { fail Error.not_empty }
+
+  trees.free(edit tx, record.tree)
+  for field in record.fields.all {
+    if field.owns_tree() { trees.free(edit tx, Tree.decode(field.value)) }
+  }
+}
+
+// With `create`, a name that's free starts as an empty file.
+pub fn edit_record(
+  edit tx: Transaction,
+  names: [Str],
+  create: Bool,
+  change: fn(edit Transaction, edit Record) fails Error,
+) {
+  if names.is_empty() {
+    var root = tx.root
+    change(edit tx, edit root)
+    tx.root = root
+    return
+  }
+
+  edit_parent(edit tx, names, (edit inner, edit directory, name) => {
+    found = directory.find(edit inner.view, name)
+    if found is none and not create { fail Error.missing }
+
+    var record = copy found?.record else Record { kind: :file, name }
+    change(edit inner, edit record)
+    match found {
+      some(slot) => directory.replace(edit inner, slot, record)
+      none => directory.add(edit inner, record)
+    }
   })
 }

@@ -26,3 +26,29 @@ test "a name has from 1 to 255 bytes, and can't lead elsewhere" {
 
   expect names_in(volume, "") == ["x".repeat(255)]
 }
+
+test "a rename moves a whole directory, but not into itself or over anything" {
+  volume = fresh(:first)
+  for path in ["a", "a/b", "c"] { volume.make_directory(path) }
+  volume.write("a/b/f", "ski")
+  expect volume.rename("a", "a/b/a") fails :invalid_path
+  expect volume.rename("a", "c") fails :exists
+  expect volume.rename("a", "d/a") fails :missing
+  expect volume.rename("a", "") fails :invalid_path
+
+  volume.rename("a", "/a/")
+  volume.rename("a", "c/d")
+  expect names_in(volume, "") == ["c"] and volume.read("c/d/b/f") == "ski".bytes
+}
+
+test "only an empty directory can be removed" {
+  volume = fresh(:first)
+  volume.make_directory("a")
+  volume.write("a/f", "")
+  expect volume.remove("a") fails :not_empty
+  expect volume.remove("") fails :invalid_path
+
+  volume.remove("a/f")
+  volume.remove("a")
+  expect volume.remove("a") fails :missing
+}
