@@ -19,6 +19,7 @@ pub type Error =
   | too_large
   | over_max_bytes
   | not_empty
+  | record_full
 
 Error is Shown {
   fn text(self) -> Text {
@@ -41,6 +42,7 @@ Error is Shown {
       :too_large => "the file is too large for this driver or this volume"
       :over_max_bytes => "the file is larger than max_bytes"
       :not_empty => "the directory isn't empty"
+      :record_full => "the record has no room for that field"
     }
   }
 }

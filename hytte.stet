@@ -8,6 +8,7 @@ import ./driver/files
 import ./driver/paths
 import ./failure
 import ./layout/features { Flags }
+import ./layout/fields
 import ./layout/records { Record }
 import ./storage/headers
 import ./storage/transactions { Transaction }
@@ -16,6 +17,7 @@ import ./storage/views { View }
 pub type Generation = features.Generation
 pub type Feature = features.Feature
 pub type Access = features.Access
+pub type ApplicationTag = fields.ApplicationTag
 pub type Error = failure.Error
 
 pub type Kind =
@@ -121,6 +123,23 @@ pub fn Volume.rename(self, from: Str, to: Str) fails Error uses Card {
 pub fn Volume.remove(self, path: Str) fails Error uses Card {
   names = paths.parse(path)
   @change((edit tx) => paths.remove(edit tx, names))
+}
+
+// Reads one of the application's own fields, such as a caption.
+pub fn Volume.field(self, path: Str, tag: ApplicationTag) -> List<u8>? fails Error uses Card {
+  @inspect(path, (edit _, record) => record.fields.get(tag).map(value => copy value))
+}
+
+// Sets such a field, or removes it if `value` is none. A record has 768 bytes for them, and each
+// takes 4 more than its value.
+pub fn Volume.set_field(self, path: Str, tag: ApplicationTag, value: [u8]?) fails Error uses Card {
+  @edit_record(path, (edit _, edit record) => {
+    bytes = value else return record.fields.remove(tag)
+    fits = record.fields.set(tag, bytes)
+    if not fits or record.fields.application_size() > fields.max_application_size {
+      fail Error.record_full
+    }
+  })
 }
 
 fn Volume.edit_record(

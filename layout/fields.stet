@@ -5,6 +5,11 @@ import /failure { Error }
 pub const max_fields_size = 1536
 const heading_size = 4
 
+// Applications get half of the room, so that they can't crowd out the format's own fields.
+pub const max_application_size = max_fields_size / 2
+
+pub type ApplicationTag = u16 where 0x4000 <= it <= 0x7fff
+
 pub data Field { tag: u16, value: List<u8> }
 
 pub fn Field.size(self) -> Int { heading_size + @value.size }
@@ -22,6 +27,10 @@ pub fn Fields.new() -> Fields { Fields { all: [] } }
 pub fn Fields.get(self, tag: u16) -> [u8]? {
   field = try @all.first_where(field => field.tag == tag)
   field.value[..]
+}
+
+pub fn Fields.application_size(self) -> Int {
+  @all.sum(field => if ApplicationTag.of(field.tag) is none { 0 } else { field.size() })
 }
 
 // Returns false, and changes nothing, if the record has no room for the value.

@@ -1,5 +1,8 @@
-import hytte
+import hytte { Generation }
 import hytte/device { Card, MemoryCard }
+import /layout/features { Flags }
+import ./future
+import ./helpers { fresh }
 
 with Card = MemoryCard.new(1000)
 
@@ -25,6 +28,7 @@ test "a driver that may only read leaves the card alone" {
   expect volume.resize("a", 0) fails :read_only
   expect volume.rename("a", "b") fails :read_only
   expect volume.remove("a") fails :read_only
+  expect volume.set_field("a", 0x4000, "x") fails :read_only
   expect volume.make_directory("d") fails :read_only
   expect Card.write.calls.size == writes
 }
@@ -33,4 +37,25 @@ test "the flags decide who may mount" {
   hytte.format(:third, [:inline_data])
   expect hytte.mount(each(:first, :second)) fails :refused
   expect hytte.access(:second) == :refused and hytte.access(:third) == :read_write
+}
+
+test "a driver that's already mounted obeys flags that appear later" {
+  volume = fresh(each(Generation.all))
+  volume.write("a", "fjord")
+  may_read = each(true, false)
+  future.set_flags(
+    if may_read { Flags { needed_to_write: 8 } } else { Flags { needed_to_read: 8 } }
+  )
+  writes = Card.write.calls.size
+
+  if may_read {
+    expect volume.read("a") == "fjord".bytes
+    expect volume.remove("a") fails :read_only
+  } else {
+    expect volume.read("a") fails :refused
+    expect volume.remove("a") fails :refused
+  }
+
+  expect hytte.format(volume.generation) fails :already_formatted
+  expect Card.write.calls.size == writes
 }

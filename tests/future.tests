@@ -1,0 +1,34 @@
+// Stands in for a fourth generation, by writing what none of the three drivers knows.
+
+import /driver/paths
+import /layout/features { Flags }
+import /layout/pointer { Tree }
+import /storage/headers { Header }
+import /storage/transactions { Transaction }
+import /storage/trees
+
+pub fn set_flags(flags: Flags) {
+  headers.write(Header { ..headers.read(:third).header, flags })
+}
+
+pub fn fill_spare_bytes(byte: u8) {
+  var header = headers.read(:third).header
+  header.spare.fill(byte)
+  headers.write(header)
+}
+
+// If the tag is one that owns a tree, the field gets a tree of three blocks.
+pub fn add_field(path: Str, tag: u16, value: [u8]) {
+  var tx = Transaction.begin(:third), prefix = List<u8>()
+  if tag >= 0x8000 {
+    var tree = Tree {}
+    trees.write(edit tx, edit tree, 0, List.filled(5000, u8(1)))
+    prefix = tree.encode()
+  }
+
+  paths.edit_record(edit tx, paths.parse(path), false, (edit _, edit record) => {
+    if not record.fields.set(tag, prefix + value) { panic("the field doesn't fit") }
+  })
+
+  tx.commit()
+}
