@@ -1,0 +1,103 @@
+// A directory's index: a hash table on the card that says which block each name is in.
+
+import xxh
+import /failure { Error }
+import /layout/pointer { Tree }
+import /storage/transactions { Transaction }
+import /storage/trees
+import /storage/views { View }
+
+const cell_size = 8
+const min_bits = 9  // One block of cells.
+
+// The table has 2^bits cells.
+type Bits = Int where min_bits <= it <= 32
+
+pub type Index { pub readonly tree: Tree, bits: Bits, count: u32 }
+
+// Says that a name with this hash is in this block of the directory.
+pub data Lead { hash: u32, block: Size }
+
+pub fn Lead.to(name: [u8], block: Size) -> Lead { Lead { hash: xxh.xxh32(name), block } }
+
+// A cell has the block's number plus one, so that zeros mean that it's empty.
+fn Lead.cell(self) -> u64 { u64(@hash) | (u64(@block + 1) << 32) }
+
+fn Lead.in_cell(cell: u64) -> Lead? {
+  Lead { hash: u32.wrap(cell), block: try Size.of(Int(cell >> 32) - 1) }
+}
+
+// Lays the table out in memory, at most half full, and writes it in one pass.
+pub fn build(edit tx: Transaction, leads: [Lead]) -> Index {
+  bits = max(min_bits, u64(2 * leads.size).bit_width())
+  var index = Index { tree: Tree {}, bits, count: u32(leads.size) }
+  var cells = List.filled(index.cell_count() * cell_size, u8(0))
+  for lead in leads {
+    var at = index.home_of(lead.hash)
+    while cells.load_le64(at * cell_size) != 0 { at = index.after(at) }
+    cells.store_le64(at * cell_size, lead.cell())
+  }
+
+  trees.write(edit tx, edit index.tree, 0, cells)
+  index
+}
+
+// The blocks that may hold a name. There's seldom more than one.
+pub fn Index.blocks_for(self, edit view: View, name: [u8]) -> List<Size> {
+  hash = xxh.xxh32(name)
+  @cluster(edit view, @home_of(hash)).filter(lead => lead.hash == hash).map(lead => lead.block)
+}
+
+pub fn Index.is_crowded(self) -> Bool { @count >= @cell_count() / 4 * 3 }
+
+pub fn Index.add(edit self, edit tx: Transaction, lead: Lead) {
+  require not @is_crowded()
+
+  home = @home_of(lead.hash)
+  free = @after(home, @cluster(edit tx.view, home).size)
+  @write_cell(edit tx, free, lead.cell())
+  @count += 1
+}
+
+pub fn Index.remove(edit self, edit tx: Transaction, lead: Lead) {
+  home = @home_of(lead.hash)
+  cluster = @cluster(edit tx.view, home)
+  var gap = cluster.find(lead) else fail Error.damaged("an index lacks a name")
+  @count = @count.checked_sub(1) else fail Error.damaged("an index has the wrong count")
+
+  // A search stops at an empty cell, so each later lead that was pushed past the gap moves back.
+  for step in gap + 1..cluster.size {
+    pushed_by = (home + step - @home_of(cluster[step].hash)).floor_mod(@cell_count())
+    if pushed_by >= step - gap {
+      @write_cell(edit tx, @after(home, gap), cluster[step].cell())
+      gap = step
+    }
+  }
+
+  @write_cell(edit tx, @after(home, gap), 0)
+}
+
+// The leads from one cell up to the next empty one.
+fn Index.cluster(self, edit view: View, first: Int) -> List<Lead> {
+  var leads = List<Lead>(), cells = [u8(0); 16 * cell_size]
+  while leads.size <= @count {
+    at = @after(first, leads.size)
+    size = min(cells.size, (@cell_count() - at) * cell_size)
+    trees.read(edit view, @tree, at * cell_size, edit cells[..size])
+    for cell in cells[..size].chunks(cell_size) {
+      leads.push(Lead.in_cell(cell.load_le64(0)) else return leads)
+    }
+  }
+
+  fail Error.damaged("an index has the wrong count")
+}
+
+fn Index.write_cell(edit self, edit tx: Transaction, at: Int, cell: u64) {
+  trees.write(edit tx, edit @tree, at * cell_size, cell.le_bytes())
+}
+
+fn Index.cell_count(self) -> Int { 1 << @bits }
+
+fn Index.home_of(self, hash: u32) -> Int { Int(hash) & (@cell_count() - 1) }
+
+fn Index.after(self, at: Int, steps: Int = 1) -> Int { (at + steps) & (@cell_count() - 1) }

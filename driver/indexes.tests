@@ -1,0 +1,43 @@
+import /device { Card, MemoryCard }
+import /layout/features { Flags }
+import /storage/headers
+
+with Card = MemoryCard.new(100)
+
+fn begin() -> Transaction {
+  headers.format(Flags {})
+  Transaction.begin(:second)
+}
+
+// These hashes collide, and their cells run off the table's end and round to its start.
+type NearTheEnd = u32 where 509 <= it <= 514
+type Step = add(NearTheEnd) | remove(u8)
+
+test "every lead is found, however its neighbors come and go" (steps: List<Step>) {
+  var tx = begin(), index = build(edit tx, []), model = List<Lead>()
+  for number, step in steps {
+    match step {
+      :add(hash) => if not index.is_crowded() {
+        lead = Lead { hash, block: number % 3 }
+        index.add(edit tx, lead)
+        model.push(lead)
+      }
+      :remove(choice) => if not model.is_empty() {
+        index.remove(edit tx, model.remove(choice % model.size))
+      }
+    }
+
+    for lead in model {
+      cluster = index.cluster(edit tx.view, index.home_of(lead.hash))
+      expect cluster.count(other => other == lead) == model.count(other => other == lead)
+      expect cluster.all(other => model.has(other))
+    }
+  }
+}
+
+test "a table of several blocks leads to each name, and to no others" {
+  var tx = begin()
+  index = build(edit tx, List.filled_by(1000, n => Lead.to("IMG_{n}", n / 10)))
+  for n in 0..1000 { expect index.blocks_for(edit tx.view, "IMG_{n}") == [n / 10] }
+  expect index.blocks_for(edit tx.view, "IMG_1000") == []
+}
