@@ -67,3 +67,10 @@ Nothing that's in use is overwritten, so there's no journal for a driver to repl
 3. Write the first header, flush, write the second, and flush.
 
 A change has to leave as many blocks free as the directories' trees take up, so that there's always room to remove something.
+
+## Directory indexes
+A directory of two blocks or more may have a field with tag 0x8001. It holds a tree, the directory's revision when the index was last right (8 bytes), the number of names (4) and a number n (1).
+
+The tree is a hash table of 2^n cells, searched by linear probing from the hash's low n bits. A cell has a name's XXH32 hash (4 bytes) and one more than the number of its block in the directory (4), or zeros.
+
+The index is *stale* unless its revision equals the record's. The first generation knows nothing of this. It just raises the record's revision and carries the field over, as it would any other. A change also rewrites each directory above it, so those count as changed too.

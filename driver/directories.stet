@@ -2,40 +2,94 @@
 
 import /device { block_size }
 import /failure { Error }
+import /layout/fields { index_tag }
 import /layout/pointer { Tree }
 import /layout/records { Record }
 import /storage/transactions { Transaction }
 import /storage/trees
 import /storage/views { View }
+import ./indexes { Index, Lead, made_for }
 
 const records_at = 2
 const room_in_block = block_size - records_at
 const blocks_per_request = 32
+const min_indexed_blocks = 2
 
 // Edits don't touch `record`. They only reach it through `close`, which raises its revision.
-pub type Directory { pub readonly record: Record, tree: Tree, block_count: Size }
+pub type Directory {
+  pub readonly record: Record,
+  tree: Tree,
+  block_count: Size,
+  index: indexes.Status,
+}
 
 // A record, and where it is. It's good until its directory is next edited.
 pub type Slot { pub readonly record: Record, block: Size, from: Size, to: Size }
 
 pub fn Directory.open(view: View, record: Record) -> Directory {
+  claim if succeeds and result.index is :current(_) { made_for(record) == some(record.revision) }
+
   if record.kind is not :directory { fail Error.not_a_directory }
   if record.size > view.header.block_count { fail Error.damaged("a directory is too large") }
 
-  Directory { record, tree: record.tree, block_count: record.size }
+  index: indexes.Status = if view.uses_indexes { indexes.status_of(record) } else { :absent }
+  Directory { record, tree: record.tree, block_count: record.size, index }
 }
 
-// Returns the directory's new record.
+// Returns the directory's new record, with a current index if this driver keeps them.
 pub fn Directory.close(take self, edit tx: Transaction) -> Record {
   var record = @record
   record.mark_changed()
   record.tree = @tree
   record.size = u32(@block_count)
   tx.directory_blocks += trees.blocks_needed(@block_count) - trees.blocks_needed(@record.size)
+  if not tx.view.uses_indexes { return record }
+
+  if @deserves_index() {
+    field = @current_index(edit tx).field_for(record.revision)
+    if not record.fields.set(index_tag, field) { panic("deserves_index found room") }
+  } else {
+    @index.free(edit tx)
+    record.fields.remove(index_tag)
+  }
+
   record
 }
 
-pub fn Directory.find(self, edit view: View, name: Str) -> Slot? {
+fn Directory.deserves_index(self) -> Bool {
+  @block_count >= min_indexed_blocks and @record.fields.has_room(index_tag, indexes.field_size)
+}
+
+fn Directory.current_index(self, edit tx: Transaction) -> Index {
+  if @index is :current(index) { return index }
+
+  var leads = List<Lead>()
+  @each_encoded(edit tx.view, (block, bytes) => leads.push(Lead.to(records.name_of(bytes), block)))
+  @index.free(edit tx)
+  indexes.build(edit tx, leads)
+}
+
+pub fn Directory.find(edit self, edit view: View, name: Str) -> Slot? {
+  if @index is :current(index) {
+    // The directory itself may be sound, so a decayed index only goes stale.
+    return @find_by(index, edit view, name) catch :damaged(_) {
+      @index = :stale(index.tree)
+      @find_by_scan(edit view, name)
+    }
+  }
+
+  @find_by_scan(edit view, name)
+}
+
+fn Directory.find_by(self, index: Index, edit view: View, name: Str) -> Slot? {
+  for block in index.blocks_for(edit view, name) {
+    if find_in_block(block, @read_block(edit view, block), name) is some(slot) { return slot }
+  }
+
+  none
+}
+
+fn Directory.find_by_scan(self, edit view: View, name: Str) -> Slot? {
   @scan(edit view, (block, packed) => find_in_block(block, packed, name))
 }
 
@@ -55,6 +109,7 @@ pub fn Directory.add(edit self, edit tx: Transaction, record: Record) {
 
   @write_block(edit tx, block, packed)
   @block_count = block + 1
+  @index.note_added(edit tx, record.name, block)
 }
 
 pub fn Directory.replace(edit self, edit tx: Transaction, slot: Slot, record: Record) {
@@ -72,6 +127,7 @@ pub fn Directory.replace(edit self, edit tx: Transaction, slot: Slot, record: Re
 pub fn Directory.remove(edit self, edit tx: Transaction, slot: Slot) {
   var packed = @read_block(edit tx.view, slot.block)
   packed.remove_range(slot.from, slot.to)
+  @index.note_removed(edit tx, slot.record.name, slot.block)
   last = @block_count - 1
   if slot.block == last { return @write_last_block(edit tx, packed) }
 
@@ -80,6 +136,10 @@ pub fn Directory.remove(edit self, edit tx: Transaction, slot: Slot) {
   while moved < donor.size {
     length = records.length_of(donor[moved..])
     if packed.size + moved + length > room_in_block { break }
+
+    name = records.name_of(donor[moved..])
+    @index.note_removed(edit tx, name, last)
+    @index.note_added(edit tx, name, slot.block)
     moved += length
   }
 

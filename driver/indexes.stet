@@ -2,7 +2,9 @@
 
 import xxh
 import /failure { Error }
-import /layout/pointer { Tree }
+import /layout/fields { index_tag }
+import /layout/pointer { Tree, tree_size }
+import /layout/records { Record }
 import /storage/transactions { Transaction }
 import /storage/trees
 import /storage/views { View }
@@ -10,10 +12,64 @@ import /storage/views { View }
 const cell_size = 8
 const min_bits = 9  // One block of cells.
 
+// The index's field begins with its tree.
+const revision_at = tree_size
+const count_at = revision_at + 8
+const bits_at = count_at + 4
+pub const field_size = bits_at + 1
+
 // The table has 2^bits cells.
 type Bits = Int where min_bits <= it <= 32
 
 pub type Index { pub readonly tree: Tree, bits: Bits, count: u32 }
+
+// A stale index can't be searched. All that's left of it is the blocks to free.
+pub type Status = absent | stale(Tree) | current(Index)
+
+// An older driver raises a directory's revision and leaves the index's alone, so they then differ.
+pub fn status_of(directory: Record) -> Status {
+  claim if succeeds and result is :current(_) { made_for(directory) == some(directory.revision) }
+
+  field = directory.fields.get(index_tag) else return :absent
+  tree = Tree.decode(field)
+  if field.size != field_size or field.load_le64(revision_at) != directory.revision {
+    return :stale(tree)
+  }
+
+  bits = Bits.of(field[bits_at]) else return :stale(tree)
+  :current(Index { tree, bits, count: field.load_le32(count_at) })
+}
+
+// The revision that a directory's index describes.
+pub spec fn made_for(directory: Record) -> u64? {
+  (try directory.fields.get(index_tag)).le64(revision_at)
+}
+
+pub fn Index.field_for(self, revision: u64) -> List<u8> {
+  concat([@tree.encode(), revision.le_bytes(), @count.le_bytes(), [u8(@bits)]])
+}
+
+pub fn Status.free(self, edit tx: Transaction) {
+  match self {
+    :absent => {}
+    :stale(tree) => trees.free(edit tx, tree)
+    :current(index) => trees.free(edit tx, index.tree)
+  }
+}
+
+// A crowded index goes stale, so that a larger one is built.
+pub fn Status.note_added(edit self, edit tx: Transaction, name: [u8], block: Size) {
+  :current(index) = edit self else return
+  if index.is_crowded() {
+    self = :stale(index.tree)
+  } else {
+    index.add(edit tx, Lead.to(name, block))
+  }
+}
+
+pub fn Status.note_removed(edit self, edit tx: Transaction, name: [u8], block: Size) {
+  if edit self is :current(index) { index.remove(edit tx, Lead.to(name, block)) }
+}
 
 // Says that a name with this hash is in this block of the directory.
 pub data Lead { hash: u32, block: Size }
@@ -48,9 +104,9 @@ pub fn Index.blocks_for(self, edit view: View, name: [u8]) -> List<Size> {
   @cluster(edit view, @home_of(hash)).filter(lead => lead.hash == hash).map(lead => lead.block)
 }
 
-pub fn Index.is_crowded(self) -> Bool { @count >= @cell_count() / 4 * 3 }
+fn Index.is_crowded(self) -> Bool { @count >= @cell_count() / 4 * 3 }
 
-pub fn Index.add(edit self, edit tx: Transaction, lead: Lead) {
+fn Index.add(edit self, edit tx: Transaction, lead: Lead) {
   require not @is_crowded()
 
   home = @home_of(lead.hash)
@@ -59,7 +115,7 @@ pub fn Index.add(edit self, edit tx: Transaction, lead: Lead) {
   @count += 1
 }
 
-pub fn Index.remove(edit self, edit tx: Transaction, lead: Lead) {
+fn Index.remove(edit self, edit tx: Transaction, lead: Lead) {
   home = @home_of(lead.hash)
   cluster = @cluster(edit tx.view, home)
   var gap = cluster.find(lead) else fail Error.damaged("an index lacks a name")

@@ -26,7 +26,8 @@ pub fn parse(path: Str) -> List<Str> {
 pub fn find(edit view: View, names: [Str]) -> Record? {
   var record = view.header.root
   for name in names {
-    slot = try Directory.open(view, record).find(edit view, name)
+    var directory = Directory.open(view, record)
+    slot = try directory.find(edit view, name)
     record = slot.record
   }
 

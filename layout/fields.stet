@@ -5,6 +5,8 @@ import /failure { Error }
 pub const max_fields_size = 1536
 const heading_size = 4
 
+pub const index_tag: u16 = 0x8001
+
 // Applications get half of the room, so that they can't crowd out the format's own fields.
 pub const max_application_size = max_fields_size / 2
 
@@ -33,12 +35,16 @@ pub fn Fields.application_size(self) -> Int {
   @all.sum(field => if ApplicationTag.of(field.tag) is none { 0 } else { field.size() })
 }
 
+pub fn Fields.has_room(self, tag: u16, value_size: Size) -> Bool {
+  others = @all.sum(field => if field.tag == tag { 0 } else { field.size() })
+  others + heading_size + value_size <= max_fields_size
+}
+
 // Returns false, and changes nothing, if the record has no room for the value.
 pub fn Fields.set(edit self, tag: u16, value: [u8]) -> Bool {
   claim @all == if result { (old self).without(tag) + [Field { tag, value }] } else { old @all }
 
-  others = @all.sum(field => if field.tag == tag { 0 } else { field.size() })
-  if others + heading_size + value.size > max_fields_size { return false }
+  if not @has_room(tag, value.size) { return false }
 
   @remove(tag)
   @all.push(Field { tag, value })

@@ -13,11 +13,16 @@ const max_cached_blocks = 1024
 pub type View {
   pub readonly generation: Generation,
   pub readonly header: Header,
+  pub readonly uses_indexes: Bool,
   cache: Map<Pointer, List<u8>> = Map(),
   internal unwritten: Map<u32, List<u8>> = Map(),  // A transaction's new blocks.
 }
+  claim if @generation is :first { not @uses_indexes }
 
-pub fn View.new(generation: Generation, take header: Header) -> View { View { generation, header } }
+pub fn View.new(generation: Generation, take header: Header) -> View {
+  uses_indexes = generation.knows(:directory_indexes) and header.flags.has(:directory_indexes)
+  View { generation, header, uses_indexes }
+}
 
 pub fn View.open(generation: Generation) -> View {
   View.new(generation, headers.read(generation).header)
@@ -27,6 +32,9 @@ pub fn View.open(generation: Generation) -> View {
 pub fn View.supports(self, feature: Feature) -> Bool {
   @generation.knows(feature) and @header.flags.has(feature)
 }
+
+// From here on, directories are treated as the first generation treats them.
+pub fn View.ignore_indexes(edit self) { @uses_indexes = false }
 
 pub fn View.read_block(edit self, pointer: Pointer) -> List<u8> {
   if pointer.is_hole() { return blocks.zeros(1) }

@@ -2,6 +2,7 @@
 // and expects every rule of the format to hold.
 
 import crc
+import xxh
 import hytte/device { Card }
 
 pub data Item {
@@ -69,12 +70,15 @@ fn parse_record(bytes: [u8]) -> RawRecord {
   }
 }
 
+fn RawRecord.field(self, tag: u16) -> List<u8>? { @fields.first_where(field => field.0 == tag)?.1 }
+
 fn Audit.visit(edit self, path: Str, record: RawRecord) {
   expect not @items.has(path)
 
   var item = Item { is_directory: record.kind == 2 }
   if item.is_directory { @visit_directory(path, record) } else { item.contents = @contents(record) }
   for (tag, value) in record.fields {
+    if tag == 0x8001 { continue }
     if tag >= 0x8000 { _ = @leaves(value) }
     item.foreign_fields.push((tag, value))
   }
@@ -88,13 +92,35 @@ fn Audit.visit_directory(edit self, path: Str, record: RawRecord) {
   @directory_blocks += @used.size - used_before
   expect leaves.keys() == List.filled_by(record.size, number => number)
 
-  for _, bytes in leaves {
+  var leads = List<(u32, Int)>()
+  for number, bytes in leaves {
     var rest = bytes[2..2 + Int(bytes.load_le16(0))]
     expect not rest.is_empty()
     while not rest.is_empty() {
       child = parse_record(rest)
       @visit("{path}/{child.name}", child)
+      leads.push((xxh.xxh32(child.name), number + 1))
       rest = rest[rest.load_le16(0)..]
+    }
+  }
+
+  if record.field(0x8001) is some(field) { @check_index(field, record.revision, leads) }
+}
+
+// An index that looks current has to lead to every name, and hold nothing else.
+fn Audit.check_index(edit self, field: [u8], revision: u64, leads: [(u32, Int)]) {
+  expect bit(@header[16..], 0) == 1 and field.load_le64(9) <= revision
+  table = @leaves(field).values().join([])
+  if field.load_le64(9) != revision { return }
+
+  cells = table.chunks(8).map(cell => (cell.load_le32(0), Int(cell.load_le32(4))))
+  expect cells.size == (1 << Int(field[21])) and field.load_le32(17) == leads.size
+  expect cells.count(cell => cell.1 != 0) == leads.size
+  for lead in leads {
+    var at = lead.0 % cells.size
+    while cells[at] != lead {
+      expect cells[at].1 != 0
+      at = (at + 1) % cells.size
     }
   }
 }

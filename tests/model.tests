@@ -129,7 +129,7 @@ fn expect_same_answers(volume: Volume, model: Model, path: Str) {
 
 test "three generations that share a card agree with a plain map" (seed: u32) {
   set_time_limit(120s)
-  hytte.format(:first)
+  hytte.format(:second, [:directory_indexes])
   volumes = Generation.all.map(generation => hytte.mount(generation))
   var rng = random.new(seed), model = Model { items: audit() }
 
