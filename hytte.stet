@@ -27,6 +27,8 @@ pub type Kind =
 
 pub data Entry { name: Text, kind: Kind }
 
+pub type IndexState = absent | stale | current
+
 // One generation's driver for the card that's provided. It keeps nothing of the card between calls,
 // so it sees other drivers' changes, flags included, and there's nothing to unmount.
 pub type Volume { pub readonly generation: Generation, read_only: Bool }
@@ -47,6 +49,27 @@ pub fn mount(generation: Generation, read_only: Bool = false) -> Volume fails Er
 pub fn access(generation: Generation) -> Access fails Error uses Card {
   found = headers.read(generation) catch :refused { return :refused }
   found.header.flags.access_for(generation)
+}
+
+// The features that are turned on, of those that this driver knows.
+pub fn Volume.features(self) -> List<Feature> fails Error uses Card {
+  view = View.open(@generation)
+  Feature.all.filter(feature => view.supports(feature))
+}
+
+// Turns a feature on, which no driver does unasked. It may lock older drivers out.
+pub fn Volume.enable(self, feature: Feature) fails Error uses Card {
+  if not @generation.knows(feature) { fail :unknown_feature }
+  @commit((edit tx) => tx.flags.add(feature))
+}
+
+// What this driver makes of a directory's index. Asking doesn't rebuild it.
+pub fn Volume.index_state(self, path: Str) -> IndexState fails Error uses Card {
+  @inspect(path, (edit view, record) => match Directory.open(view, record).index {
+    :absent => IndexState.absent
+    :stale(_) => :stale
+    :current(_) => :current
+  })
 }
 
 // Returns none if nothing has that path.
@@ -155,11 +178,31 @@ fn Volume.edit_record(
 fn Volume.inspect<T: Owned>(self, path: Str, look: fn(edit View, Record) -> T fails Error) -> T {
   names = paths.parse(path)
   var view = View.open(@generation)
-  record = paths.find(edit view, names) else fail Error.missing
-  look(edit view, record)
+  lookup = paths.find(edit view, names)
+  answer = if lookup.record is some(record) { some(look(edit view, record)) } else { none }
+
+  if lookup.unindexed_depth is some(depth) {
+    // The answer stands without an index, so a card that can't take one is still readable.
+    @commit((edit tx) => paths.reindex(edit tx, names[..=depth])) catch :read_only
+      | :write_protected
+      | :full
+      | :damaged(_) {}
+  }
+
+  answer else fail Error.missing
 }
 
+// An index is only a shortcut, so if it may be what's in the way, it's left to go stale.
 fn Volume.change(self, apply: fn(edit Transaction) fails Error) {
+  @commit(apply) catch :full | :damaged(_) {
+    @commit((edit tx) => {
+      tx.view.ignore_indexes()
+      apply(edit tx)
+    })
+  }
+}
+
+fn Volume.commit(self, apply: fn(edit Transaction) fails Error) {
   if @read_only { fail Error.read_only }
 
   var tx = Transaction.begin(@generation)

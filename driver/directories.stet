@@ -20,7 +20,7 @@ pub type Directory {
   pub readonly record: Record,
   tree: Tree,
   block_count: Size,
-  index: indexes.Status,
+  pub readonly index: indexes.Status,
 }
 
 // A record, and where it is. It's good until its directory is next edited.
@@ -54,6 +54,15 @@ pub fn Directory.close(take self, edit tx: Transaction) -> Record {
   }
 
   record
+}
+
+// Whether closing the directory would build or drop an index, even with no edits.
+pub fn Directory.is_due_for_indexing(self, view: View) -> Bool {
+  match @index {
+    :absent => view.uses_indexes and @deserves_index()
+    :stale(_) => true
+    :current(_) => false
+  }
 }
 
 fn Directory.deserves_index(self) -> Bool {

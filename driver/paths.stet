@@ -23,15 +23,25 @@ pub fn parse(path: Str) -> List<Str> {
   names
 }
 
-pub fn find(edit view: View, names: [Str]) -> Record? {
-  var record = view.header.root
-  for name in names {
-    var directory = Directory.open(view, record)
-    slot = try directory.find(edit view, name)
-    record = slot.record
+// `unindexed_depth` counts the names that lead to the last directory that was due for indexing.
+pub data Lookup { record: Record?, unindexed_depth: Size? = none }
+
+pub fn find(edit view: View, names: [Str]) -> Lookup {
+  var lookup = Lookup { record: view.header.root }
+  for depth, name in names {
+    var directory = Directory.open(view, lookup.record else break)
+    lookup.record = directory.find(edit view, name)?.record
+    if directory.is_due_for_indexing(view) { lookup.unindexed_depth = depth }
   }
 
-  record
+  lookup
+}
+
+// Brings the indexes along a path up to date. Repeating the search shows up any that has decayed.
+pub fn reindex(edit tx: Transaction, names: [Str]) {
+  _ = edit_parent(edit tx, names, (edit inner, edit directory, name) => {
+    directory.find(edit inner.view, name)
+  })
 }
 
 // Each directory above holds a pointer to the one below, so they all change too.

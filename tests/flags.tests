@@ -59,3 +59,13 @@ test "a driver that's already mounted obeys flags that appear later" {
   expect hytte.format(volume.generation) fails :already_formatted
   expect Card.write.calls.size == writes
 }
+
+test "a feature is only turned on by a driver that knows it, and may write" {
+  camera = fresh(:second)
+  expect camera.enable(:inline_data) fails :unknown_feature
+  camera.enable(:wide_sizes)
+  expect camera.features() == [:wide_sizes] and hytte.access(:first) == :read_only
+
+  future.set_flags(Flags { needed_to_write: 2 })
+  expect camera.enable(:wide_sizes) fails :read_only
+}

@@ -18,3 +18,19 @@ pub fn picture(seed: Int, size: Size) -> List<u8> {
 
   bytes
 }
+
+// The name is so long that a directory's block holds only 14.
+pub fn photo(album: Str, number: Int) -> Text { "{album}/{number.zero_pad(250)}" }
+
+pub fn make_album(volume: Volume, album: Str, count: Int) {
+  volume.make_directory(album)
+  for number in 0..count { volume.write(photo(album, number), "") }
+}
+
+// Leaves no room for even one more block.
+pub fn fill_card(volume: Volume) {
+  volume.write("filler", "")
+  for block in 0..1_000_000 {
+    volume.write_at("filler", block * 4096, "x") catch :full { return }
+  }
+}

@@ -11,7 +11,7 @@ with Card = MemoryCard.new(1000)
 
 fn fields_of(path: Str) -> List<Field> {
   var view = View.open(:third)
-  record = paths.find(edit view, paths.parse(path)) else panic("{path} is missing")
+  record = paths.find(edit view, paths.parse(path)).record else panic("{path} is missing")
   record.fields.all
 }
 

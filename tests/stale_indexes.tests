@@ -1,0 +1,130 @@
+import hytte { Generation }
+import hytte/device { Card }
+import /driver/indexes
+import /driver/paths
+import /layout/features { Flags }
+import /storage/views { View }
+import ./audit { audit }
+import ./future
+import ./helpers { fill_card, fresh, make_album, photo, picture }
+import ./test_card { TestCard }
+
+with Card = TestCard { size: 200 }
+
+test "an index isn't trusted once the frame has changed the directory" {
+  newer = fresh(each(:second, :third), [:directory_indexes])
+  make_album(newer, "jul", 40)
+  expect newer.index_state("jul") == :current
+
+  // The directory keeps its size and its number of names, and photo 28 moves into the gap.
+  hytte.mount(:first).rename(photo("jul", 0), photo("jul", 99))
+  expect newer.index_state("jul") == :stale
+
+  reader = hytte.mount(newer.generation, read_only: each(true, false))
+  for number in reverse 0..100 {
+    expect (reader.stat(photo("jul", number)) is not none) == (number is 1..=39 | 99)
+  }
+
+  expect audit().size == 42
+}
+
+test "a stale index doesn't let a name be made twice" {
+  laptop = fresh(:third, [:directory_indexes])
+  make_album(laptop, "jul", 40)
+  hytte.mount(:first).write("jul/new", "")
+  expect laptop.make_directory("jul/new") fails :exists
+}
+
+test "mounting reads two blocks, and only the index that's used is rebuilt" {
+  laptop = fresh(:third, [:directory_indexes])
+  for album in ["jul", "påske"] { make_album(laptop, album, 30) }
+  for album in ["jul", "påske"] { hytte.mount(:first).remove(photo(album, 3)) }
+
+  Card.reset_counts()
+  _ = hytte.mount(each(Generation.all))
+  expect Card.blocks_read == 2 and Card.blocks_written == 0
+
+  _ = laptop.list("påske")
+  _ = laptop.stat(photo("jul", each(3, 4)))
+  expect laptop.index_state("jul") == :current and laptop.index_state("påske") == :stale
+}
+
+test "an index grows with its directory, keeps lookups short, and goes when it's not needed" {
+  camera = fresh(:second, [:directory_indexes])
+  make_album(camera, "jul", 800)
+  for number in 0..=800 {
+    Card.reset_counts()
+    expect (camera.stat(photo("jul", number)) is none) == (number == 800)
+    expect Card.blocks_read <= 8 and Card.blocks_written == 0
+  }
+
+  expect audit().size == 802
+  for number in 0..799 { camera.remove(photo("jul", number)) }
+  expect camera.index_state("jul") == :absent and audit().size == 3
+}
+
+test "a directory from before the feature gets its index when it's first searched" {
+  camera = fresh(:second)
+  make_album(camera, "jul", 30)
+  camera.enable(:directory_indexes)
+  expect camera.index_state("jul") == :absent
+  _ = camera.stat("jul/x")
+  expect camera.index_state("jul") == :current
+}
+
+test "the frame frees an index along with its directory" {
+  make_album(fresh(:second, [:directory_indexes]), "jul", 30)
+  frame = hytte.mount(:first)
+  for number in 0..30 { frame.remove(photo("jul", number)) }
+  frame.remove("jul")
+  expect audit().size == 1 and View.open(:first).header.used_blocks == 0
+}
+
+type Obstacle = mounted_read_only | future_feature | write_protected | full
+
+test "where an index can't be rebuilt, lookups still work and write nothing" {
+  obstacle = each(Obstacle.all)
+  frame = fresh(:first, [:directory_indexes])
+  make_album(frame, "jul", 30)
+  match obstacle {
+    :mounted_read_only => {}
+    :future_feature => future.set_flags(Flags { optional: 1, needed_to_write: 2 })
+    :write_protected => Card.is_write_protected = true
+    :full => fill_card(frame)
+  }
+
+  Card.reset_counts()
+  laptop = hytte.mount(:third, read_only: obstacle is :mounted_read_only)
+  expect laptop.stat(photo("jul", 29)) == :file(0)
+  expect laptop.index_state("jul") == :absent and Card.blocks_written == 0
+}
+
+test "a removal from a full card doesn't need room for an index" {
+  frame = fresh(:first, [:directory_indexes])
+  make_album(frame, "jul", 30)
+  fill_card(frame)
+  hytte.mount(:third).remove(photo("jul", 0))
+  expect audit().size == 32
+}
+
+test "an index that has decayed is rebuilt" {
+  camera = fresh(:second, [:directory_indexes])
+  make_album(camera, "jul", 30)
+  var view = View.open(:second)
+  album = paths.find(edit view, ["jul"]).record else panic("it was just made")
+  :current(index) = indexes.status_of(album) else panic("it was just indexed")
+  Card.flip_a_bit(index.tree.root.block)
+
+  expect camera.stat(photo("jul", 7)) == :file(0)
+  expect audit().size == 32
+}
+
+test "an index never pushes out a field from the future" {
+  camera = fresh(:second)
+  make_album(camera, "jul", 30)
+  future.add_field("jul", 0x3000, picture(1, 1520))
+  camera.enable(:directory_indexes)
+  camera.write("jul/new", "")
+  expect camera.index_state("jul") == :absent
+  expect audit().get("/jul")?.foreign_fields == [(0x3000, picture(1, 1520))]
+}
