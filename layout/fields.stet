@@ -5,6 +5,7 @@ import /failure { Error }
 pub const max_fields_size = 1536
 const heading_size = 4
 
+pub const wide_size_tag: u16 = 0x0001
 pub const index_tag: u16 = 0x8001
 
 // Applications get half of the room, so that they can't crowd out the format's own fields.

@@ -78,7 +78,7 @@ fn Audit.visit(edit self, path: Str, record: RawRecord) {
   var item = Item { is_directory: record.kind == 2 }
   if item.is_directory { @visit_directory(path, record) } else { item.contents = @contents(record) }
   for (tag, value) in record.fields {
-    if tag == 0x8001 { continue }
+    if tag is 0x0001 | 0x8001 { continue }
     if tag >= 0x8000 { _ = @leaves(value) }
     item.foreign_fields.push((tag, value))
   }
@@ -126,7 +126,13 @@ fn Audit.check_index(edit self, field: [u8], revision: u64, leads: [(u32, Int)])
 }
 
 fn Audit.contents(edit self, record: RawRecord) -> List<u8> {
-  size = record.size
+  var size = record.size
+  expect (size == 0xffff_ffff) == (record.field(0x0001) is not none)
+  if record.field(0x0001) is some(wide_size) {
+    size = Int(wide_size.load_le64(0))
+    expect bit(@header[20..], 0) == 1 and size >= 0xffff_ffff
+  }
+
   var contents = List.filled(min(size, 65536), u8(0))
   for number, bytes in @leaves(record.tree) {
     start = number * 4096
