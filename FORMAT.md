@@ -77,3 +77,6 @@ The index is *stale* unless its revision equals the record's. The first generati
 
 ## Wide sizes
 A file's size of 0xFFFFFFFF has always meant "too large for this field", so the first generation won't read such a file, though it can read the rest. The real size, of up to 2^48, is in a field with tag 0x0001 (8 bytes). A driver that doesn't know that field may not write, since it couldn't keep the two in step.
+
+## Inline data
+A file of 1 to 512 bytes may have its contents in a field with tag 0x0002, and then has no tree. A driver that doesn't know that field must refuse the volume, since it would read zeros.

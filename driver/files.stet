@@ -1,7 +1,7 @@
 // The size and the contents of a file.
 
 import /failure { Error }
-import /layout/fields { wide_size_tag }
+import /layout/fields { inline_data_tag, wide_size_tag }
 import /layout/records { Record }
 import /storage/transactions { Transaction }
 import /storage/trees
@@ -9,6 +9,8 @@ import /storage/views { View }
 
 // In a record's size, this says that the real one doesn't fit there.
 const oversized = u32.max_value()
+
+const max_inline_size = 512
 
 // Returns none if the file is larger than this driver can count.
 pub fn size_of(view: View, record: Record) -> Size? {
@@ -24,6 +26,8 @@ pub fn size_of(view: View, record: Record) -> Size? {
 // Returns fewer bytes than were asked for only at the file's end.
 pub fn read(edit view: View, record: Record, offset: Size, count: Size) -> List<u8> {
   size = size_of(view, record) else fail Error.too_large
+  if inline_data(view, record) is some(data) { return data[min(offset, size)..].first_items(count) }
+
   var bytes = List.filled((size - offset).clamp(0, count), u8(0))
   trees.read(edit view, record.tree, offset, edit bytes)
   bytes
@@ -31,18 +35,54 @@ pub fn read(edit view: View, record: Record, offset: Size, count: Size) -> List<
 
 pub fn write(edit tx: Transaction, edit record: Record, offset: Size, data: [u8]) {
   size = size_of(tx.view, record) else fail Error.too_large
-  if data.is_empty() { return }
-
-  set_size(tx.view, edit record, max(size, offset + data.size))
-  trees.write(edit tx, edit record.tree, offset, data)
-  record.mark_changed()
+  if not data.is_empty() {
+    rewrite(edit tx, edit record, max(size, offset + data.size), offset, data)
+  }
 }
 
 pub fn resize(edit tx: Transaction, edit record: Record, new_size: Size) {
+  rewrite(edit tx, edit record, new_size, 0, [])
+}
+
+// Gives the file its new size, with `data` at `offset`, and keeps it wherever that size belongs.
+fn rewrite(edit tx: Transaction, edit record: Record, new_size: Int, offset: Size, data: [u8]) {
   size = size_of(tx.view, record) else fail Error.too_large
-  set_size(tx.view, edit record, new_size)
-  if new_size < size { trees.truncate(edit tx, edit record.tree, new_size) }
+  if fits_inline(tx.view, record, new_size) {
+    var contents = read(edit tx.view, record, 0, new_size)
+    contents.grow_to(new_size, 0)
+    contents[offset..offset + data.size].copy_from(data)
+    set_size(tx.view, edit record, new_size)
+    trees.truncate(edit tx, edit record.tree, 0)
+    if not record.fields.set(inline_data_tag, contents) { panic("fits_inline found room") }
+  } else {
+    move_out_of_line(edit tx, edit record)
+    set_size(tx.view, edit record, new_size)
+    if new_size < size { trees.truncate(edit tx, edit record.tree, new_size) }
+    trees.write(edit tx, edit record.tree, offset, data)
+  }
+
   record.mark_changed()
+}
+
+fn fits_inline(view: View, record: Record, size: Int) -> Bool {
+  view.supports(:inline_data)
+    and 1 <= size <= max_inline_size
+    and record.fields.has_room(inline_data_tag, size)
+}
+
+// The file's contents, if they're in its record.
+fn inline_data(view: View, record: Record) -> List<u8>? {
+  if not view.supports(:inline_data) { return none }
+
+  data = try record.fields.get(inline_data_tag)
+  if data.size != record.size { fail Error.damaged("inline data has the wrong size") }
+  data
+}
+
+fn move_out_of_line(edit tx: Transaction, edit record: Record) {
+  data = inline_data(tx.view, record) else return
+  trees.write(edit tx, edit record.tree, 0, data)
+  record.fields.remove(inline_data_tag)
 }
 
 fn set_size(view: View, edit record: Record, size: Int) {

@@ -6,6 +6,7 @@ pub const max_fields_size = 1536
 const heading_size = 4
 
 pub const wide_size_tag: u16 = 0x0001
+pub const inline_data_tag: u16 = 0x0002
 pub const index_tag: u16 = 0x8001
 
 // Applications get half of the room, so that they can't crowd out the format's own fields.

@@ -78,7 +78,7 @@ fn Audit.visit(edit self, path: Str, record: RawRecord) {
   var item = Item { is_directory: record.kind == 2 }
   if item.is_directory { @visit_directory(path, record) } else { item.contents = @contents(record) }
   for (tag, value) in record.fields {
-    if tag is 0x0001 | 0x8001 { continue }
+    if tag is 0x0001 | 0x0002 | 0x8001 { continue }
     if tag >= 0x8000 { _ = @leaves(value) }
     item.foreign_fields.push((tag, value))
   }
@@ -131,6 +131,11 @@ fn Audit.contents(edit self, record: RawRecord) -> List<u8> {
   if record.field(0x0001) is some(wide_size) {
     size = Int(wide_size.load_le64(0))
     expect bit(@header[20..], 0) == 1 and size >= 0xffff_ffff
+  }
+
+  if record.field(0x0002) is some(data) {
+    expect bit(@header[24..], 0) == 1 and data.size == size and record.tree.load_le32(0) == 0
+    return data
   }
 
   var contents = List.filled(min(size, 65536), u8(0))

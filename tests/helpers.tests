@@ -1,4 +1,5 @@
 import hytte { Feature, Generation, Volume }
+import /storage/views { View }
 
 pub fn fresh(generation: Generation, features: [Feature] = []) -> Volume {
   hytte.format(:third, features)
@@ -34,3 +35,5 @@ pub fn fill_card(volume: Volume) {
     volume.write_at("filler", block * 4096, "x") catch :full { return }
   }
 }
+
+pub fn used_blocks() -> Int { View.open(:third).header.used_blocks }

@@ -6,7 +6,7 @@ import /layout/features { Flags }
 import /storage/views { View }
 import ./audit { audit }
 import ./future
-import ./helpers { fill_card, fresh, make_album, photo, picture }
+import ./helpers { fill_card, fresh, make_album, photo, picture, used_blocks }
 import ./test_card { TestCard }
 
 with Card = TestCard { size: 200 }
@@ -77,7 +77,7 @@ test "the frame frees an index along with its directory" {
   frame = hytte.mount(:first)
   for number in 0..30 { frame.remove(photo("jul", number)) }
   frame.remove("jul")
-  expect audit().size == 1 and View.open(:first).header.used_blocks == 0
+  expect audit().size == 1 and used_blocks() == 0
 }
 
 type Obstacle = mounted_read_only | future_feature | write_protected | full

@@ -1,22 +1,23 @@
-import hytte { Generation }
+import hytte { Feature, Generation }
 import hytte/device { Card, MemoryCard }
-import /driver/paths
-import /layout/fields { Field }
 import /layout/features { Flags }
 import /storage/views { View }
+import ./audit { audit }
 import ./future
-import ./helpers { fresh, picture }
+import ./helpers { fresh, picture, used_blocks }
 
 with Card = MemoryCard.new(1000)
 
-fn fields_of(path: Str) -> List<Field> {
-  var view = View.open(:third)
-  record = paths.find(edit view, paths.parse(path)).record else panic("{path} is missing")
-  record.fields.all
+fn fields_of(path: Str) -> List<(u16, List<u8>)> {
+  audit().get(path)?.foreign_fields else panic("{path} is missing")
 }
 
 test "fields from the future survive every edit" {
   volume = fresh(each(Generation.all))
+  for feature in Feature.all {
+    if volume.generation.knows(feature) { volume.enable(feature) }
+  }
+
   volume.make_directory("d")
   volume.write("d/f", "old")
   for path in ["", "d", "d/f"] {
@@ -25,7 +26,9 @@ test "fields from the future survive every edit" {
     future.add_field(path, 0, "")
   }
 
-  before = ["", "d", "d/f"].map(fields_of)
+  before = ["", "/d", "/d/f"].map(fields_of)
+  expect before.all(fields => fields.size == 3)
+
   long_name = "x".repeat(255)
   volume.write("d/f", picture(2, 9000))
   volume.write_at("d/f", 20_000, "new")
@@ -34,7 +37,7 @@ test "fields from the future survive every edit" {
   volume.set_field("d/f", 0x4000, none)
   volume.rename("d/f", "d/{long_name}")
   volume.rename("d", "e")
-  expect ["", "e", "e/{long_name}"].map(fields_of) == before
+  expect ["", "/e", "/e/{long_name}"].map(fields_of) == before
 }
 
 test "the header's unknown flags and spare bytes survive" {
@@ -52,7 +55,7 @@ test "removing a record frees the blocks of fields that the driver doesn't know"
   volume.write("a", "x")
   future.add_field("a", 0x9000, "thumb")
   volume.remove("a")
-  expect View.open(:first).header.used_blocks == 0
+  expect used_blocks() == 0
 }
 
 test "an application has 768 bytes of each record" {
