@@ -4,6 +4,7 @@ pub module
 
 import ./device { Card }
 import ./driver/directories { Directory }
+import ./driver/downgrades
 import ./driver/files
 import ./driver/paths
 import ./failure
@@ -18,6 +19,7 @@ pub type Generation = features.Generation
 pub type Feature = features.Feature
 pub type Access = features.Access
 pub type ApplicationTag = fields.ApplicationTag
+pub type Split = downgrades.Split
 pub type Error = failure.Error
 
 pub type Kind =
@@ -63,6 +65,15 @@ pub fn Volume.enable(self, feature: Feature) fails Error uses Card {
   @commit((edit tx) => tx.flags.add(feature))
 }
 
+// Rewrites whatever keeps an older generation from writing, all or nothing, and turns those
+// features off. Inline data moves to blocks, and a file that's too large is split into parts of 1
+// GiB.
+pub fn Volume.downgrade(self, target: Generation) -> List<Split> fails Error uses Card {
+  var splits = List<Split>()
+  @change((edit tx) => splits = downgrades.downgrade(edit tx, target))
+  splits
+}
+
 // What this driver makes of a directory's index. Asking doesn't rebuild it.
 pub fn Volume.index_state(self, path: Str) -> IndexState fails Error uses Card {
   @inspect(path, (edit view, record) => match Directory.open(view, record).index {
@@ -79,13 +90,9 @@ pub fn Volume.stat(self, path: Str) -> Kind? fails Error uses Card {
 
 // Lists a directory in the order of its names.
 pub fn Volume.list(self, path: Str) -> List<Entry> fails Error uses Card {
-  var entries = List<Entry>()
-  @inspect(path, (edit view, record) => {
-    for child in Directory.open(view, record).records(edit view) {
-      // A name such as "../x" could lead a caller who copies files astray.
-      if not paths.is_valid_name(child.name) { fail Error.damaged("a name isn't valid") }
-      entries.push(Entry { name: child.name, kind: kind_of(view, child) })
-    }
+  var entries = @inspect(path, (edit view, record) => {
+    children = Directory.open(view, record).records(edit view)
+    children.map(child => Entry { name: child.name, kind: kind_of(view, child) })
   })
 
   entries.sort_by(entry => entry.name[..])

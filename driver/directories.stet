@@ -105,6 +105,12 @@ fn Directory.find_by_scan(self, edit view: View, name: Str) -> Slot? {
 pub fn Directory.records(self, edit view: View) -> List<Record> {
   var all = List<Record>()
   @each_encoded(edit view, (_, bytes) => all.push(Record.decode(bytes)))
+
+  // A name such as "../x" would lead astray whoever makes a path of it.
+  if not all.all(record => records.is_valid_name(record.name)) {
+    fail Error.damaged("a name isn't valid")
+  }
+
   all
 }
 
@@ -154,6 +160,25 @@ pub fn Directory.remove(edit self, edit tx: Transaction, slot: Slot) {
 
   @write_block(edit tx, slot.block, packed + donor[..moved])
   if moved > 0 { @write_last_block(edit tx, donor[moved..]) }
+}
+
+// Packs the directory afresh in one pass, which is quicker than replacing records one by one.
+pub fn Directory.replace_all(edit self, edit tx: Transaction, all: [Record]) {
+  if @index is :current(index) { @index = :stale(index.tree) }
+  trees.truncate(edit tx, edit @tree, 0)
+
+  var blocks = List<List<u8>>()
+  for record in all {
+    bytes = record.encode()
+    if edit blocks.last() is some(last) and last.size + bytes.size <= room_in_block {
+      last.extend(bytes)
+    } else {
+      blocks.push(bytes)
+    }
+  }
+
+  for block, packed in blocks { @write_block(edit tx, block, packed) }
+  @block_count = blocks.size
 }
 
 fn find_in_block(block: Size, packed: [u8], name: Str) -> Slot? {

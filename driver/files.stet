@@ -1,6 +1,7 @@
 // The size and the contents of a file.
 
 import /failure { Error }
+import /layout/features { Feature }
 import /layout/fields { inline_data_tag, wide_size_tag }
 import /layout/records { Record }
 import /storage/transactions { Transaction }
@@ -19,7 +20,7 @@ pub fn size_of(view: View, record: Record) -> Size? {
   if not view.supports(:wide_sizes) { return none }
 
   size = record.fields.get(wide_size_tag)?.le64(0) else fail Error.damaged("a size is missing")
-  if size > trees.max_size { fail Error.damaged("a file is impossibly large") }
+  if not (oversized <= size <= trees.max_size) { fail Error.damaged("a size is impossible") }
   Int(size)
 }
 
@@ -79,7 +80,7 @@ fn inline_data(view: View, record: Record) -> List<u8>? {
   data
 }
 
-fn move_out_of_line(edit tx: Transaction, edit record: Record) {
+pub fn move_out_of_line(edit tx: Transaction, edit record: Record) {
   data = inline_data(tx.view, record) else return
   trees.write(edit tx, edit record.tree, 0, data)
   record.fields.remove(inline_data_tag)
@@ -95,4 +96,26 @@ fn set_size(view: View, edit record: Record, size: Int) {
     record.size = oversized
     if not record.fields.set(wide_size_tag, u64(size).le_bytes()) { fail Error.record_full }
   }
+}
+
+// The feature that a driver has to know in order to read this record's contents.
+pub fn feature_used(view: View, record: Record) -> Feature? {
+  if record.kind is not :file { return none }
+  if record.size == oversized { return :wide_sizes }
+  if inline_data(view, record) is none { none } else { :inline_data }
+}
+
+// Divides a wide file into files that any driver can hold. The first keeps its fields.
+pub fn split(edit tx: Transaction, record: Record) -> List<Record> {
+  size = size_of(tx.view, record) else fail Error.too_large
+  var all = List<Record>()
+  for at, piece in trees.split(edit tx, record.tree, size) {
+    var file = if at == 0 { record } else { Record { kind: :file, name: record.name } }
+    file.tree = piece.tree
+    set_size(tx.view, edit file, piece.size)
+    file.mark_changed()
+    all.push(file)
+  }
+
+  all
 }

@@ -2,19 +2,11 @@
 
 import /failure { Error }
 import /layout/pointer { Tree }
-import /layout/records { Record, max_name_size }
+import /layout/records { Record, is_valid_name }
 import /storage/transactions { Transaction }
 import /storage/trees
 import /storage/views { View }
 import ./directories { Directory, Slot }
-
-pub fn is_valid_name(name: Str) -> Bool {
-  1 <= name.size <= max_name_size
-    and name != "."
-    and name != ".."
-    and not name.has('/')
-    and not name.has(0)
-}
 
 // Every path starts at the root, so slashes at its ends make no difference.
 pub fn parse(path: Str) -> List<Str> {
@@ -131,4 +123,12 @@ pub fn edit_record(
       none => directory.add(edit inner, record)
     }
   })
+}
+
+pub fn replace_records(edit tx: Transaction, names: [Str], all: [Record]) {
+  edit_directory(
+    edit tx,
+    names,
+    (edit inner, edit directory) => directory.replace_all(edit inner, all),
+  )
 }

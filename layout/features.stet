@@ -65,6 +65,19 @@ pub fn Flags.access_for(self, generation: Generation) -> Access {
   :read_write
 }
 
+// The flags that are left once nothing on the volume is in that generation's way.
+pub fn Flags.downgraded_to(self, generation: Generation) -> Flags {
+  claim can_preserve(generation, result)
+  claim if can_preserve(generation, self) { result == self }
+
+  known = known_flags(generation)
+  Flags {
+    optional: @optional,
+    needed_to_write: @needed_to_write & known.needed_to_write,
+    needed_to_read: @needed_to_read & known.needed_to_read,
+  }
+}
+
 // These two spell the rule out case by case, and share no table or mask with the code.
 pub spec fn can_understand(generation: Generation, flags: Flags) -> Bool {
   flags.needed_to_read == 0 or (flags.needed_to_read == 1 and generation is :third)

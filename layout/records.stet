@@ -27,6 +27,14 @@ pub data Record {
   fields: Fields = Fields.new(),
 }
 
+pub fn is_valid_name(name: Str) -> Bool {
+  1 <= name.size <= max_name_size
+    and name != "."
+    and name != ".."
+    and not name.has('/')
+    and not name.has(0)
+}
+
 // The length of the record that `bytes` begins with.
 pub fn length_of(bytes: [u8]) -> Size {
   claim if succeeds { name_at + bytes[name_size_at] <= result <= bytes.size }

@@ -1,12 +1,14 @@
 // A run of bytes that's kept in a tree of blocks. A change copies the blocks that it touches.
 
 import /device { block_size }
+import /failure { Error }
 import /layout/pointer { Height, Pointer, Tree, hole, max_height, pointer_size }
 import ./blocks
 import ./transactions { Transaction }
 import ./views { View }
 
 const fanout = block_size / pointer_size
+const part_height = 2  // Which holds 1 GiB.
 
 pub const max_size = reach(max_height)
 
@@ -167,6 +169,35 @@ pub fn free(edit tx: Transaction, tree: Tree) {
 fn free_children(edit tx: Transaction, node: [u8], first_slot: Int, height: Height) {
   for slot in first_slot..fanout {
     if not child(node, slot).is_hole() { free(edit tx, subtree(node, slot, height)) }
+  }
+}
+
+// Takes a tree apart into trees of 1 GiB each, without copying any data.
+pub fn split(edit tx: Transaction, tree: Tree, size: Size) -> List<Part> {
+  part_size = reach(part_height)
+  var parts = List.filled_by(size.ceil_div(part_size), at => Part {
+    size: min(part_size, size - at * part_size),
+  })
+
+  deal_out(edit tx, tree, 0, edit parts)
+  parts
+}
+
+pub data Part { size: Int, tree: Tree = Tree {} }
+
+fn deal_out(edit tx: Transaction, tree: Tree, position: Int, edit parts: [Part]) {
+  if tree.root.is_hole() { return }
+
+  if tree.height <= part_height {
+    if position >= parts.size { fail Error.damaged("a file has blocks past its end") }
+    parts[position].tree = tree
+    return
+  }
+
+  node = tx.view.read_block(tree.root)
+  tx.free_block(tree.root)
+  for slot in 0..fanout {
+    deal_out(edit tx, subtree(node, slot, tree.height), position * fanout + slot, edit parts)
   }
 }
 

@@ -29,6 +29,7 @@ test "a driver that may only read leaves the card alone" {
   expect volume.rename("a", "b") fails :read_only
   expect volume.remove("a") fails :read_only
   expect volume.set_field("a", 0x4000, "x") fails :read_only
+  expect volume.downgrade(:first) fails :read_only
   expect volume.make_directory("d") fails :read_only
   expect Card.write.calls.size == writes
 }

@@ -2,11 +2,12 @@
 
 import hytte { Generation, Volume }
 import random { Rng }
-import hytte/device { Card, MemoryCard }
+import hytte/device { Card }
 import ./audit { Item, audit }
 import ./helpers { names_in, picture }
+import ./test_card { TestCard }
 
-with Card = MemoryCard.new(600)
+with Card = TestCard { size: 600 }
 
 type Action =
   | make_directory(Text)
@@ -17,7 +18,13 @@ type Action =
   | rename(from: Text, to: Text)
   | remove(Text)
 
-type Model { items: Map<Text, Item> }
+type Model { items: Map<Text, Item>, is_wide: Bool = false, is_inline: Bool = false }
+
+fn Model.may_read(self, generation: Generation) -> Bool { generation is :third or not @is_inline }
+
+fn Model.may_write(self, generation: Generation) -> Bool {
+  @may_read(generation) and (generation is not :first or not @is_wide)
+}
 
 fn parent_of(path: Str) -> Str { path.cut_last('/').0 }
 
@@ -127,6 +134,28 @@ fn expect_same_answers(volume: Volume, model: Model, path: Str) {
   }
 }
 
+fn change_features(edit model: Model, edit rng: Rng) {
+  laptop = hytte.mount(:third)
+  match rng.below(5) {
+    0 => {
+      laptop.enable(:wide_sizes)
+      model.is_wide = true
+    }
+    1 => {
+      laptop.enable(:inline_data)
+      model.is_inline = true
+    }
+    2 => {
+      expect laptop.downgrade(:second) == []
+      model.is_inline = false
+    }
+    else => {
+      expect laptop.downgrade(:first) == []
+      (model.is_wide, model.is_inline) = (false, false)
+    }
+  }
+}
+
 test "three generations that share a card agree with a plain map" (seed: u32) {
   set_time_limit(120s)
   hytte.format(:second, [:directory_indexes])
@@ -140,12 +169,27 @@ test "three generations that share a card agree with a plain map" (seed: u32) {
     expect is_accepted(volumes[0], action) and model.apply(action)
   }
 
-  for step in 1..=100 {
+  for step in 1..=200 {
+    if rng.below(8) == 0 { change_features(edit model, edit rng) }
+
     action = some_action(edit rng)
-    expect is_accepted(volumes[rng.below(3)], action) == model.apply(action)
+    writer = volumes[rng.below(3)]
+    if model.may_write(writer.generation) {
+      expect is_accepted(writer, action) == model.apply(action)
+    } else {
+      Card.reset_counts()
+      expect not is_accepted(writer, action) and Card.blocks_written == 0
+    }
 
     reader = volumes[rng.below(3)]
-    expect_same_answers(reader, model, some_path(edit rng))
+    Card.reset_counts()
+    if model.may_read(reader.generation) {
+      expect_same_answers(reader, model, some_path(edit rng))
+    } else {
+      expect reader.list("") fails :refused
+    }
+
+    expect model.may_write(reader.generation) or Card.blocks_written == 0
     if step % 20 == 0 { expect audit() == model.items }
   }
 }

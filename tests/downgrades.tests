@@ -1,0 +1,85 @@
+import hytte { Feature, Split }
+import hytte/device { Card, MemoryCard }
+import /layout/features { Flags }
+import /storage/views { View }
+import ./audit { audit }
+import ./future
+import ./helpers { fresh, names_in, photo, picture }
+
+with Card = MemoryCard.new(200)
+
+test "a downgrade turns off only what's in the way, and changes no file or field" {
+  laptop = fresh(:third, Feature.all)
+  future.set_flags(Flags { ..Flags.of(Feature.all), optional: 0x81 })
+  for path in ["a", "a/b", "a/c", "a/d"] { laptop.make_directory(path) }
+  for number in 0..30 {
+    laptop.write(photo("a/b", number), picture(number, number * 20))
+  }
+
+  laptop.write("note", "hei")
+  for path in ["a/b", "note"] { future.add_field(path, 0x9000, "thumb") }
+  before = audit()
+
+  if each(true, false) {
+    expect laptop.downgrade(:second) == [] and audit() == before
+    expect laptop.features() == [:directory_indexes, :wide_sizes]
+    expect hytte.access(:second) == :read_write and hytte.access(:first) == :read_only
+  }
+
+  expect laptop.downgrade(:first) == [] and audit() == before
+  expect View.open(:first).header.flags == Flags { optional: 0x81 }
+  expect laptop.index_state("a/b") == :current
+
+  frame = hytte.mount(:first)
+  frame.write_at("note", 3, "a")
+  expect frame.read("note") == "heia".bytes
+}
+
+test "a wide file is split into parts that hold all of its bytes" {
+  camera = fresh(:second, [:wide_sizes])
+  camera.make_directory("d")
+  camera.write("d/film", "0")
+  for n in 1..=4 { camera.write_at("d/film", (n << 30) - 1, "<{n}") }
+  future.add_field("d/film", 0x9000, "thumb")
+  fields = audit().get("/d/film")?.foreign_fields
+
+  parts = List.filled_by(5, n => "/d/film.00{n + 1}")
+  expect camera.downgrade(:second) == []
+  expect camera.downgrade(:first) == [Split { path: "/d/film", parts }]
+  expect audit().get("/d/film.001")?.foreign_fields == fields
+
+  frame = hytte.mount(:first)
+  expect frame.stat("d/film") is none and frame.read(parts[4]) == "4".bytes
+  for n in 0..4 {
+    expect frame.read_at(parts[n], 0, 1) == "{n}".bytes
+    expect frame.read_at(parts[n], (1 << 30) - 1, 9) == "<".bytes
+  }
+}
+
+test "a part never takes a name that's in use, or one that's too long" {
+  camera = fresh(:second, [:wide_sizes])
+  stem = "ø".repeat(126)
+  camera.write("film.002", "mine")
+  for name in ["film", "{stem}a", "{stem}b"] {
+    camera.write(name, name)
+    camera.resize(name, 1 << 32)
+  }
+
+  splits = camera.downgrade(:first)
+  expect splits.map(split => split.parts[0])
+    == ["/film~2.001", "/{"ø".repeat(125)}.001", "/{"ø".repeat(124)}~2.001"]
+  for split in splits {
+    expect camera.read_at(split.parts[0], 0, split.path.size - 1) == split.path[1..].bytes
+  }
+
+  expect camera.read("film.002") == "mine".bytes
+  expect names_in(camera, "").size == 13 and audit().size == 14
+}
+
+test "a downgrade that doesn't fit changes nothing" {
+  laptop = fresh(:third, [:inline_data])
+  for number in 0..200 { laptop.write("{number}", "x") }
+  before = audit()
+  expect laptop.downgrade(:first) fails :full
+  expect audit() == before and hytte.access(:first) == :refused
+}
