@@ -1,5 +1,6 @@
 // A card that counts what's asked of it, and that a test can tamper with.
 
+import random { Rng }
 import hytte/device { Card, block_size }
 
 pub data TestCard {
@@ -8,6 +9,8 @@ pub data TestCard {
   is_write_protected: Bool = false,
   blocks_read: Int = 0,
   blocks_written: Int = 0,
+  requests_left: Int? = none,                // Writes and flushes fail once this reaches 0.
+  before_flush: Map<Int, List<u8>> = Map(),  // What each unflushed block used to hold.
 }
 
 pub TestCard is Card {
@@ -30,16 +33,41 @@ pub TestCard is Card {
   fn write(edit self, first_block: Size, data: [u8]) -> Card.write {
     if first_block + data.size / block_size > @size { panic("a write is off the card") }
     if @is_write_protected { return :write_protected }
+    if not @accepts_request() { return :failed }
 
     for at in 0..data.size by block_size {
       @blocks_written += 1
-      @blocks[first_block + at / block_size] = data[at..at + block_size]
+      block = first_block + at / block_size
+      if not @before_flush.has(block) {
+        @before_flush[block] = @blocks.get(block) else List.filled(block_size, u8(0))
+      }
+
+      @blocks[block] = data[at..at + block_size]
     }
 
     :done
   }
 
-  fn flush(self) -> Card.flush { :done }
+  fn flush(edit self) -> Card.flush {
+    if not @accepts_request() { return :failed }
+    @before_flush.clear()
+    :done
+  }
+}
+
+fn TestCard.accepts_request(edit self) -> Bool {
+  if @requests_left == 0 { return false }
+  @requests_left = @requests_left.map(left => left - 1)
+  true
+}
+
+// Each block that wasn't flushed is kept, lost or torn.
+pub fn TestCard.pull_out(edit self, edit rng: Rng) {
+  for block, earlier in replace(edit @before_flush, Map()) {
+    kept = [block_size, 0, 512][rng.below(3)]
+    edit bytes = @blocks.get(block) else panic("it was written")
+    bytes[kept..].copy_from(earlier[kept..])
+  }
 }
 
 pub fn TestCard.reset_counts(edit self) { (@blocks_read, @blocks_written) = (0, 0) }
