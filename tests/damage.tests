@@ -1,0 +1,100 @@
+import crc
+import hytte { Feature, Generation, Volume }
+import random { Rng }
+import hytte/device { Card }
+import /storage/blocks { seal_at }
+import ./future
+import ./helpers { fresh, make_album, photo, picture }
+import ./test_card { TestCard }
+
+// It's small, so that most of its blocks are in use.
+fn sample_card() -> TestCard {
+  var card = TestCard { size: 40 }
+  with Card = edit card {
+    laptop = fresh(:third, Feature.all)
+    make_album(laptop, "jul", 20)
+    laptop.write("note", "god jul")
+    laptop.write("film", picture(1, 9000))
+    laptop.write_at("film", 1 << 32, "end")
+    future.add_field("film", 0x9000, "")
+  }
+
+  card
+}
+
+fn reads_correctly(volume: Volume) -> Bool {
+  volume.read("note") == "god jul".bytes
+    and volume.read_at("film", 0, 9000) == picture(1, 9000)
+    and volume.stat(photo("jul", 19)) == :file(0)
+    and volume.list("jul").size == 20
+}
+
+test "a block that decays never gives a wrong answer" {
+  sample = sample_card()
+  for block, _ in sample.blocks {
+    var card = copy sample
+    card.flip_a_bit(block)
+    with Card = edit card {
+      is_right = reads_correctly(hytte.mount(:third)) catch :damaged(_) {
+        expect block >= 4  // Reading needs only one header, and no bitmap.
+        continue
+      }
+
+      expect is_right
+    }
+  }
+}
+
+// Changes a byte as a faulty driver might, so that every checksum still holds.
+fn forge(edit card: TestCard, edit rng: Rng) {
+  block = if rng.below(4) == 0 { 0 } else { rng.below(card.size) }
+  edit bytes = card.blocks.get(block) else return
+  checksum = blocks.checksum(bytes)
+  bytes[rng.below(200)] = [u8(0), 1, 0xff, u8(rng.below(40)), u8(rng.below(256))][rng.below(5)]
+  if block < 4 { return blocks.seal(edit bytes) }
+
+  // Running the CRC backward finds the last four bytes that lead to the old checksum.
+  var register = ~checksum
+  for _ in 0..32 {
+    register = if (register >> 31) == 1 {
+      ((register ^ 0x82f63b78) << 1) | 1
+    } else {
+      register << 1
+    }
+  }
+
+  bytes.store_le32(seal_at, register ^ ~crc.crc32c(0, bytes[..seal_at]))
+  expect blocks.checksum(bytes) == checksum
+}
+
+fn try_every_call(generation: Generation) {
+  volume = hytte.mount(generation) catch _ { return }
+  _ = volume.downgrade(:second) catch _ { [] }
+  for path in ["", "jul", "note", "film", photo("jul", 0), "jul/new"] {
+    _ = volume.list(path) catch _ { [] }
+    _ = volume.read_at(path, 1, 10_000) catch _ { [] }
+    volume.write_at(path, 600, "x") catch _ {}
+    volume.set_field(path, 0x4000, "x") catch _ {}
+  }
+
+  _ = volume.downgrade(:first) catch _ { [] }
+  for path in ["note", "film", "film.001", photo("jul", 0), "jul/new"] {
+    volume.resize(path, 5) catch _ {}
+    volume.write(path, "x") catch _ {}
+    volume.rename(path, "moved") catch _ {}
+    volume.remove("moved") catch _ {}
+  }
+}
+
+test "a card that breaks the format's rules never makes a driver panic" (seed: u32) {
+  set_time_limit(120s)
+  sample = sample_card()
+  var rng = random.new(seed)
+  for _ in 0..20 {
+    var card = copy sample
+    for _ in 0..6 { forge(edit card, edit rng) }
+    with Card = edit card {
+      for generation in reverse Generation.all { try_every_call(generation) }
+    }
+  }
+}
