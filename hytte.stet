@@ -12,7 +12,7 @@ import ./layout/features { Flags }
 import ./layout/fields
 import ./layout/records { Record }
 import ./storage/headers
-import ./storage/transactions { Transaction }
+import ./storage/transactions { Transaction, is_cleared_to_write }
 import ./storage/views { View }
 
 pub type Generation = features.Generation
@@ -35,6 +35,9 @@ pub type IndexState = absent | stale | current
 // so it sees other drivers' changes, flags included, and there's nothing to unmount.
 pub type Volume { pub readonly generation: Generation, read_only: Bool }
 
+// Every call claims this before each write, even one that only reads, which may rebuild an index.
+spec fn Volume.may_write(self) -> Bool { not @read_only and is_cleared_to_write(@generation) }
+
 // Puts an empty volume on a card that has none.
 pub fn format(generation: Generation, with_features: [Feature] = []) fails Error uses Card {
   if not with_features.all(feature => generation.knows(feature)) { fail :unknown_feature }
@@ -43,24 +46,34 @@ pub fn format(generation: Generation, with_features: [Feature] = []) fails Error
 
 // Reads the two headers, and nothing else. With `read_only`, the driver never writes at all.
 pub fn mount(generation: Generation, read_only: Bool = false) -> Volume fails Error uses Card {
+  claim never uses Card.write
+  claim Card.read.calls.size <= 1
+  claim before Card.read(first_block, into) { first_block == 0 and into.size == 8192 }
+
   _ = headers.read(generation)
   Volume { generation, read_only }
 }
 
 // What a driver of this generation may do with the card.
 pub fn access(generation: Generation) -> Access fails Error uses Card {
+  claim never uses Card.write
+
   found = headers.read(generation) catch :refused { return :refused }
   found.header.flags.access_for(generation)
 }
 
 // The features that are turned on, of those that this driver knows.
 pub fn Volume.features(self) -> List<Feature> fails Error uses Card {
+  claim never uses Card.write
+
   view = View.open(@generation)
   Feature.all.filter(feature => view.supports(feature))
 }
 
 // Turns a feature on, which no driver does unasked. It may lock older drivers out.
 pub fn Volume.enable(self, feature: Feature) fails Error uses Card {
+  claim before Card.write(_, _) { @may_write() }
+
   if not @generation.knows(feature) { fail :unknown_feature }
   @commit((edit tx) => tx.flags.add(feature))
 }
@@ -69,6 +82,8 @@ pub fn Volume.enable(self, feature: Feature) fails Error uses Card {
 // features off. Inline data moves to blocks, and a file that's too large is split into parts of 1
 // GiB.
 pub fn Volume.downgrade(self, target: Generation) -> List<Split> fails Error uses Card {
+  claim before Card.write(_, _) { @may_write() }
+
   var splits = List<Split>()
   @change((edit tx) => splits = downgrades.downgrade(edit tx, target))
   splits
@@ -76,6 +91,8 @@ pub fn Volume.downgrade(self, target: Generation) -> List<Split> fails Error use
 
 // What this driver makes of a directory's index. Asking doesn't rebuild it.
 pub fn Volume.index_state(self, path: Str) -> IndexState fails Error uses Card {
+  claim before Card.write(_, _) { @may_write() }
+
   @inspect(path, (edit view, record) => match Directory.open(view, record).index {
     :absent => IndexState.absent
     :stale(_) => :stale
@@ -85,11 +102,15 @@ pub fn Volume.index_state(self, path: Str) -> IndexState fails Error uses Card {
 
 // Returns none if nothing has that path.
 pub fn Volume.stat(self, path: Str) -> Kind? fails Error uses Card {
+  claim before Card.write(_, _) { @may_write() }
+
   @inspect(path, (edit view, record) => some(kind_of(view, record))) catch :missing { none }
 }
 
 // Lists a directory in the order of its names.
 pub fn Volume.list(self, path: Str) -> List<Entry> fails Error uses Card {
+  claim before Card.write(_, _) { @may_write() }
+
   var entries = @inspect(path, (edit view, record) => {
     children = Directory.open(view, record).records(edit view)
     children.map(child => Entry { name: child.name, kind: kind_of(view, child) })
@@ -100,12 +121,16 @@ pub fn Volume.list(self, path: Str) -> List<Entry> fails Error uses Card {
 }
 
 pub fn Volume.make_directory(self, path: Str) fails Error uses Card {
+  claim before Card.write(_, _) { @may_write() }
+
   names = paths.parse(path)
   @change((edit tx) => paths.attach(edit tx, names, Record { kind: :directory, name: "" }))
 }
 
 // Reads a whole file. It has a limit because a file with holes can be larger than its card.
 pub fn Volume.read(self, path: Str, max_bytes: Size = 1 << 30) -> List<u8> fails Error uses Card {
+  claim before Card.write(_, _) { @may_write() }
+
   @inspect(path, (edit view, record) => {
     size = files.size_of(view, record) else fail Error.too_large
     if size > max_bytes { fail Error.over_max_bytes }
@@ -116,11 +141,15 @@ pub fn Volume.read(self, path: Str, max_bytes: Size = 1 << 30) -> List<u8> fails
 // Returns fewer than `count` bytes only where the file ends.
 pub fn Volume.read_at(self, path: Str, offset: Size, count: Size) -> List<u8> fails Error
     uses Card {
+  claim before Card.write(_, _) { @may_write() }
+
   @inspect(path, (edit view, record) => files.read(edit view, record, offset, count))
 }
 
 // Creates a file, or replaces its contents and keeps its fields.
 pub fn Volume.write(self, path: Str, data: [u8]) fails Error uses Card {
+  claim before Card.write(_, _) { @may_write() }
+
   @edit_record(path, create: true, (edit tx, edit record) => {
     files.resize(edit tx, edit record, 0)
     files.write(edit tx, edit record, 0, data)
@@ -129,16 +158,22 @@ pub fn Volume.write(self, path: Str, data: [u8]) fails Error uses Card {
 
 // Writes into a file that exists. A gap past its end reads as zeros, and takes no space.
 pub fn Volume.write_at(self, path: Str, offset: Size, data: [u8]) fails Error uses Card {
+  claim before Card.write(_, _) { @may_write() }
+
   @edit_record(path, (edit tx, edit record) => files.write(edit tx, edit record, offset, data))
 }
 
 // Cuts a file short, or lengthens it with zeros.
 pub fn Volume.resize(self, path: Str, size: Size) fails Error uses Card {
+  claim before Card.write(_, _) { @may_write() }
+
   @edit_record(path, (edit tx, edit record) => files.resize(edit tx, edit record, size))
 }
 
 // Moves a file or a directory, with its fields. It never replaces anything.
 pub fn Volume.rename(self, from: Str, to: Str) fails Error uses Card {
+  claim before Card.write(_, _) { @may_write() }
+
   source = paths.parse(from)
   target = paths.parse(to)
   if target.size > source.size and target[..source.size] == source { fail :invalid_path }
@@ -151,18 +186,24 @@ pub fn Volume.rename(self, from: Str, to: Str) fails Error uses Card {
 
 // Removes a file or an empty directory. This works even on a full card.
 pub fn Volume.remove(self, path: Str) fails Error uses Card {
+  claim before Card.write(_, _) { @may_write() }
+
   names = paths.parse(path)
   @change((edit tx) => paths.remove(edit tx, names))
 }
 
 // Reads one of the application's own fields, such as a caption.
 pub fn Volume.field(self, path: Str, tag: ApplicationTag) -> List<u8>? fails Error uses Card {
+  claim before Card.write(_, _) { @may_write() }
+
   @inspect(path, (edit _, record) => record.fields.get(tag).map(value => copy value))
 }
 
 // Sets such a field, or removes it if `value` is none. A record has 768 bytes for them, and each
 // takes 4 more than its value.
 pub fn Volume.set_field(self, path: Str, tag: ApplicationTag, value: [u8]?) fails Error uses Card {
+  claim before Card.write(_, _) { @may_write() }
+
   @edit_record(path, (edit _, edit record) => {
     bytes = value else return record.fields.remove(tag)
     fits = record.fields.set(tag, bytes)

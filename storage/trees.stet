@@ -67,6 +67,8 @@ pub fn read(edit view: View, tree: Tree, offset: Size, edit into: [u8]) {
 
   for share in all[..start] + all[end..] {
     lower = subtree(block, share.slot, tree.height)
+
+    // allow(may-not-terminate): each call is one level lower, in a tree of at most five.
     read(edit view, lower, share.offset, edit into[share.from..share.to])
   }
 }
@@ -111,6 +113,8 @@ fn write_within(edit tx: Transaction, tree: Tree, offset: Int, data: [u8]) -> Po
 
   for share in all[..start] + all[end..] {
     lower = subtree(block, share.slot, tree.height)
+
+    // allow(may-not-terminate): each call is one level lower, in a tree of at most five.
     pointer = write_within(edit tx, lower, share.offset, data[share.from..share.to])
     pointer.store(edit block, share.slot * pointer_size)
   }
@@ -150,6 +154,8 @@ fn cut(edit tx: Transaction, tree: Tree, size: Int) -> Pointer {
     last = (size - 1) / child_reach
     free_children(edit tx, block, last + 1, tree.height)
     block[(last + 1) * pointer_size..].fill(0)
+
+    // allow(may-not-terminate): each call is one level lower, in a tree of at most five.
     pointer = cut(edit tx, subtree(block, last, tree.height), size - last * child_reach)
     pointer.store(edit block, last * pointer_size)
   }
@@ -160,6 +166,8 @@ fn cut(edit tx: Transaction, tree: Tree, size: Int) -> Pointer {
 pub fn free(edit tx: Transaction, tree: Tree) {
   if tree.height > 0 and not tree.root.is_hole() {
     node = tx.view.read_block(tree.root)
+
+    // allow(may-not-terminate): each call is one level lower, in a tree of at most five.
     free_children(edit tx, node, 0, tree.height)
   }
 
@@ -197,6 +205,7 @@ fn deal_out(edit tx: Transaction, tree: Tree, position: Int, edit parts: [Part])
   node = tx.view.read_block(tree.root)
   tx.free_block(tree.root)
   for slot in 0..fanout {
+    // allow(may-not-terminate): each call is one level lower, in a tree of at most five.
     deal_out(edit tx, subtree(node, slot, tree.height), position * fanout + slot, edit parts)
   }
 }
