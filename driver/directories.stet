@@ -4,7 +4,7 @@ import /device { block_size }
 import /failure { Error }
 import /layout/fields { index_tag }
 import /layout/pointer { Tree }
-import /layout/records { Record }
+import /layout/records { Record, keeps_unknown_fields }
 import /storage/transactions { Transaction }
 import /storage/trees
 import /storage/views { View }
@@ -38,6 +38,17 @@ pub fn Directory.open(view: View, record: Record) -> Directory {
 
 // Returns the directory's new record, with a current index if this driver keeps them.
 pub fn Directory.close(take self, edit tx: Transaction) -> Record {
+  claim if succeeds {
+    keeps_unknown_fields(old tx.view.generation, @record, result)
+  }
+
+  // However often the frame changes a directory, its revision never meets the index's again.
+  claim if succeeds and old tx.view.generation is :first and made_for(@record) is some(revision) {
+    if revision <= @record.revision {
+      made_for(result) == some(revision) and revision < result.revision
+    }
+  }
+
   var record = @record
   record.mark_changed()
   record.tree = @tree

@@ -3,7 +3,7 @@
 import /failure { Error }
 import /layout/features { Feature }
 import /layout/fields { inline_data_tag, wide_size_tag }
-import /layout/records { Record }
+import /layout/records { Record, keeps_unknown_fields }
 import /storage/transactions { Transaction }
 import /storage/trees
 import /storage/views { View }
@@ -35,6 +35,8 @@ pub fn read(edit view: View, record: Record, offset: Size, count: Size) -> List<
 }
 
 pub fn write(edit tx: Transaction, edit record: Record, offset: Size, data: [u8]) {
+  claim keeps_unknown_fields(old tx.view.generation, old record, record)
+
   size = size_of(tx.view, record) else fail Error.too_large
   if not data.is_empty() {
     rewrite(edit tx, edit record, max(size, offset + data.size), offset, data)
@@ -42,11 +44,15 @@ pub fn write(edit tx: Transaction, edit record: Record, offset: Size, data: [u8]
 }
 
 pub fn resize(edit tx: Transaction, edit record: Record, new_size: Size) {
+  claim keeps_unknown_fields(old tx.view.generation, old record, record)
+
   rewrite(edit tx, edit record, new_size, 0, [])
 }
 
 // Gives the file its new size, with `data` at `offset`, and keeps it wherever that size belongs.
 fn rewrite(edit tx: Transaction, edit record: Record, new_size: Int, offset: Size, data: [u8]) {
+  claim keeps_unknown_fields(old tx.view.generation, old record, record)
+
   size = size_of(tx.view, record) else fail Error.too_large
   if fits_inline(tx.view, record, new_size) {
     var contents = read(edit tx.view, record, 0, new_size)
@@ -81,12 +87,16 @@ fn inline_data(view: View, record: Record) -> List<u8>? {
 }
 
 pub fn move_out_of_line(edit tx: Transaction, edit record: Record) {
+  claim keeps_unknown_fields(old tx.view.generation, old record, record)
+
   data = inline_data(tx.view, record) else return
   trees.write(edit tx, edit record.tree, 0, data)
   record.fields.remove(inline_data_tag)
 }
 
 fn set_size(view: View, edit record: Record, size: Int) {
+  claim keeps_unknown_fields(view.generation, old record, record)
+
   is_wide = view.supports(:wide_sizes)
   if size < oversized {
     record.size = u32(size)

@@ -1,6 +1,7 @@
 // The tagged fields at the end of a record, which is where each generation puts its additions.
 
 import /failure { Error }
+import ./features { Generation }
 
 pub const max_fields_size = 1536
 const heading_size = 4
@@ -45,6 +46,9 @@ pub fn Fields.has_room(self, tag: u16, value_size: Size) -> Bool {
 // Returns false, and changes nothing, if the record has no room for the value.
 pub fn Fields.set(edit self, tag: u16, value: [u8]) -> Bool {
   claim @all == if result { (old self).without(tag) + [Field { tag, value }] } else { old @all }
+  claim every generation: Generation {
+    if is_known(tag, generation) { @unknown_to(generation) == (old self).unknown_to(generation) }
+  }
 
   if not @has_room(tag, value.size) { return false }
 
@@ -55,11 +59,38 @@ pub fn Fields.set(edit self, tag: u16, value: [u8]) -> Bool {
 
 pub fn Fields.remove(edit self, tag: u16) {
   claim @all == (old self).without(tag)
+  claim every generation: Generation {
+    if is_known(tag, generation) { @unknown_to(generation) == (old self).unknown_to(generation) }
+  }
 
+  proof removal_spares_unknown(@all, tag, :second)
+  proof removal_spares_unknown(@all, tag, :third)
   @all.retain(field => field.tag != tag)
 }
 
 pub spec fn Fields.without(self, tag: u16) -> [Field] { @all.filter(field => field.tag != tag) }
+
+// The fields that a generation has to carry over, in order.
+pub spec fn Fields.unknown_to(self, generation: Generation) -> [Field] {
+  @all.filter(field => not is_known(field.tag, generation))
+}
+
+spec fn is_known(tag: u16, generation: Generation) -> Bool {
+  match generation {
+    :first => false
+    :second => tag is 0x0001 | 0x8001
+    :third => tag is 0x0001 | 0x0002 | 0x8001
+  }
+}
+
+proof fn removal_spares_unknown(all: [Field], tag: u16, generation: Generation) {
+  claim if is_known(tag, generation) {
+    all.filter(field => field.tag != tag).filter(field => not is_known(field.tag, generation))
+      == all.filter(field => not is_known(field.tag, generation))
+  }
+
+  if all.size > 0 { removal_spares_unknown(all[..all.size - 1], tag, generation) }
+}
 
 pub fn Fields.decode(bytes: [u8]) -> Fields {
   // With the claim on `encode`, this says that what's read is written back byte for byte.

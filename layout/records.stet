@@ -1,6 +1,7 @@
 // The record that describes a file or a directory.
 
 import /failure { Error }
+import ./features { Generation }
 import ./fields { Fields }
 import ./pointer { Tree }
 
@@ -82,4 +83,8 @@ pub fn Record.encode(self) -> List<u8> {
 // wraps around, since an old revision would then look current again.
 pub fn Record.mark_changed(edit self) {
   @revision = @revision.checked_add(1) else fail Error.damaged("a revision is impossibly high")
+}
+
+pub spec fn keeps_unknown_fields(generation: Generation, before: Record, after: Record) -> Bool {
+  after.fields.unknown_to(generation) == before.fields.unknown_to(generation)
 }
