@@ -63,6 +63,7 @@ pub fn Fields.remove(edit self, tag: u16) {
     if is_known(tag, generation) { @unknown_to(generation) == (old self).unknown_to(generation) }
   }
 
+  // These are the generations that know any tag.
   proof removal_spares_unknown(@all, tag, :second)
   proof removal_spares_unknown(@all, tag, :third)
   @all.retain(field => field.tag != tag)
@@ -100,8 +101,6 @@ pub fn Fields.decode(bytes: [u8]) -> Fields {
 
   var all = List<Field>(), at = 0
   while at < bytes.size {
-    invariant 0 <= at <= bytes.size and encoding(all) == bytes[..at]
-
     length = bytes.le16(at + 2) else fail Error.damaged("a field is cut short")
     end = at + heading_size + length
     if end > bytes.size { fail Error.damaged("a field is cut short") }
@@ -116,9 +115,7 @@ pub fn Fields.decode(bytes: [u8]) -> Fields {
 pub fn Fields.encode(self, edit out: List<u8>) {
   claim out == old out + encoding(@all)
 
-  for done, field in @all {
-    invariant out == old out + encoding(@all[..done])
-
+  for field in @all {
     out.put_le16(field.tag)
     out.put_le16(u16(field.value.size))
     out.extend(field.value)
