@@ -78,7 +78,11 @@ fn Space.allocate_in_page(edit self, wanted: Int) -> Run? {
   }
 
   @search_from = base + end
-  if start == end { return none }
+  if start == end {
+    // On a large card that's nearly full, keeping these would hold the whole bitmap in memory.
+    if page.after == page.before and number < @started_pages { _ = @pages.swap_remove(number) }
+    return none
+  }
 
   @used += end - start
   @available -= end - start

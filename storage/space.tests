@@ -51,3 +51,23 @@ test "only a block that's in use can be freed" {
   var space = Space.new(blank(16))
   expect space.free(each(0, 3, 4, 16)) fails :damaged(_)
 }
+
+test "the search goes round to a lone free block, and keeps no full page" {
+  var header = blank(100_000), space = Space.new(header)
+  while space.available > 0 { _ = space.allocate(100_000) }
+  space.free(99_000)
+  space.save(edit header)
+
+  space = Space.new(header)
+  expect space.allocate(9) == Run { first: 99_000, count: 1 } and space.pages.size == 1
+}
+
+test "a page that has decayed hands out nothing" {
+  var header = blank(16), space = Space.new(header)
+  _ = space.allocate(1)
+  space.save(edit header)
+  blocks.write(page_block(header.page_sides, 0), blocks.zeros(1))
+
+  space = Space.new(header)
+  expect space.allocate(1) fails :damaged(_)
+}
