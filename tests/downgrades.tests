@@ -1,6 +1,8 @@
 import hytte { Feature, Split }
 import hytte/device { Card, MemoryCard }
+import /driver/paths
 import /layout/features { Flags }
+import /storage/transactions { Transaction }
 import /storage/views { View }
 import ./audit { audit }
 import ./future
@@ -82,4 +84,14 @@ test "a downgrade that doesn't fit changes nothing" {
   before = audit()
   expect laptop.downgrade(:first) fails :full
   expect audit() == before and hytte.access(:first) == :refused
+}
+
+test "a downgrade stops at a directory that's in two places" {
+  laptop = fresh(:third, [:inline_data])
+  for path in ["a", "a/b"] { laptop.make_directory(path) }
+  var tx = Transaction.begin(:third)
+  record = paths.find(edit tx.view, ["a"]).record else panic("it was just made")
+  paths.attach(edit tx, ["twin"], record)
+  tx.commit()
+  expect laptop.downgrade(:first) fails :damaged("a directory is in two places")
 }

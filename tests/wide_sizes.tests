@@ -1,7 +1,8 @@
 import hytte { Entry }
 import hytte/device { Card, MemoryCard }
 import ./audit { audit }
-import ./helpers { fresh }
+import ./future
+import ./helpers { fresh, picture }
 
 with Card = MemoryCard.new(100)
 
@@ -39,4 +40,13 @@ test "the frame reads the other files, and never shows a wrong size" {
   expect frame.read("photo") == "elg".bytes
   expect frame.read("film") fails :too_large
   expect frame.read_at("film", 0, 1) fails :too_large
+}
+
+test "a wide size never pushes out a field from the future" {
+  camera = fresh(:second, [:wide_sizes])
+  camera.write("film", "start")
+  future.add_field("film", 0x3000, picture(1, 1530))
+  before = audit()
+  expect camera.resize("film", 5 << 30) fails :record_full
+  expect audit() == before
 }
