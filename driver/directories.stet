@@ -1,13 +1,13 @@
 // A directory that's open for lookups and edits.
 
-import /device { block_size }
-import /failure { Error }
-import /layout/fields { index_tag }
-import /layout/pointer { Tree }
-import /layout/records { Record, keeps_unknown_fields }
-import /storage/transactions { Transaction }
-import /storage/trees
-import /storage/views { View }
+import ../device { block_size }
+import ../failure { Error }
+import ../layout/fields { index_tag }
+import ../layout/pointer { Tree }
+import ../layout/records { Record, keeps_unknown_fields }
+import ../storage/transactions { Transaction }
+import ../storage/trees
+import ../storage/views { View }
 import ./indexes { Index, Lead, made_for }
 
 const records_at = 2

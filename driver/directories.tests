@@ -1,6 +1,6 @@
-import /device { Card, MemoryCard }
-import /layout/features { Flags }
-import /storage/headers
+import ../device { Card, MemoryCard }
+import ../layout/features { Flags }
+import ../storage/headers
 
 with Card = MemoryCard.new(200)
 

@@ -1,10 +1,10 @@
 // Rewriting a volume so that an older generation can write to it.
 
-import /failure { Error }
-import /layout/features { Feature, Generation, can_preserve }
-import /layout/records { Record, max_name_size }
-import /storage/transactions { Transaction }
-import /storage/views { View }
+import ../failure { Error }
+import ../layout/features { Feature, Generation, can_preserve }
+import ../layout/records { Record, max_name_size }
+import ../storage/transactions { Transaction }
+import ../storage/views { View }
 import ./directories { Directory }
 import ./files
 import ./paths

@@ -1,12 +1,12 @@
 // The size and the contents of a file.
 
-import /failure { Error }
-import /layout/features { Feature }
-import /layout/fields { inline_data_tag, wide_size_tag }
-import /layout/records { Record, keeps_unknown_fields }
-import /storage/transactions { Transaction }
-import /storage/trees
-import /storage/views { View }
+import ../failure { Error }
+import ../layout/features { Feature }
+import ../layout/fields { inline_data_tag, wide_size_tag }
+import ../layout/records { Record, keeps_unknown_fields }
+import ../storage/transactions { Transaction }
+import ../storage/trees
+import ../storage/views { View }
 
 // In a record's size, this says that the real one doesn't fit there.
 const oversized = u32.max_value()

@@ -1,13 +1,13 @@
 // A directory's index: a hash table on the card that says which block each name is in.
 
 import xxh
-import /failure { Error }
-import /layout/fields { index_tag }
-import /layout/pointer { Tree, tree_size }
-import /layout/records { Record }
-import /storage/transactions { Transaction }
-import /storage/trees
-import /storage/views { View }
+import ../failure { Error }
+import ../layout/fields { index_tag }
+import ../layout/pointer { Tree, tree_size }
+import ../layout/records { Record }
+import ../storage/transactions { Transaction }
+import ../storage/trees
+import ../storage/views { View }
 
 const cell_size = 8
 const min_bits = 9  // One block of cells.

@@ -1,11 +1,11 @@
 // Following a path down from the root, and carrying an edit back up to it.
 
-import /failure { Error }
-import /layout/pointer { Tree }
-import /layout/records { Record, is_valid_name }
-import /storage/transactions { Transaction }
-import /storage/trees
-import /storage/views { View }
+import ../failure { Error }
+import ../layout/pointer { Tree }
+import ../layout/records { Record, is_valid_name }
+import ../storage/transactions { Transaction }
+import ../storage/trees
+import ../storage/views { View }
 import ./directories { Directory, Slot }
 
 // Every path starts at the root, so slashes at its ends make no difference.

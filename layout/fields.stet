@@ -1,6 +1,6 @@
 // The tagged fields at the end of a record, which is where each generation puts its additions.
 
-import /failure { Error }
+import ../failure { Error }
 import ./features { Generation }
 
 pub const max_fields_size = 1536

@@ -1,6 +1,6 @@
 // How one part of the card refers to another.
 
-import /failure { Error }
+import ../failure { Error }
 
 pub const pointer_size = 8
 pub const tree_size = pointer_size + 1

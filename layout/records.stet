@@ -1,6 +1,6 @@
 // The record that describes a file or a directory.
 
-import /failure { Error }
+import ../failure { Error }
 import ./features { Generation }
 import ./fields { Fields }
 import ./pointer { Tree }

@@ -1,8 +1,8 @@
 // The driver's only calls to the card, with the card's refusals turned into failures.
 
 import crc
-import /device { Card, block_size }
-import /failure { Error }
+import ../device { Card, block_size }
+import ../failure { Error }
 
 // A block that no pointer leads to ends with its own checksum.
 pub const seal_at = block_size - 4

@@ -1,4 +1,4 @@
-import /device { MemoryCard }
+import ../device { MemoryCard }
 
 with Card = MemoryCard.new(4)
 

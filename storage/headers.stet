@@ -1,9 +1,9 @@
 // The volume's header. Writing it is what makes a change happen.
 
-import /device { Card, block_size }
-import /failure { Error }
-import /layout/features { Flags, Generation, can_understand }
-import /layout/records { Record }
+import ../device { Card, block_size }
+import ../failure { Error }
+import ../layout/features { Flags, Generation, can_understand }
+import ../layout/records { Record }
 import ./blocks
 
 pub const header_copies = 2

@@ -1,6 +1,6 @@
 // The bitmap of blocks in use, as one change sees it.
 
-import /failure { Error }
+import ../failure { Error }
 import ./blocks
 import ./headers { Header, header_copies }
 

@@ -1,5 +1,5 @@
-import /device { Card, MemoryCard }
-import /layout/features { Flags }
+import ../device { Card, MemoryCard }
+import ../layout/features { Flags }
 
 with Card = MemoryCard.new(100_000)
 

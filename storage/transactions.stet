@@ -1,10 +1,10 @@
 // A change to a volume, which reaches the card whole or not at all.
 
-import /device { block_size }
-import /failure { Error }
-import /layout/features { Flags, Generation, can_preserve }
-import /layout/pointer { Pointer }
-import /layout/records { Record }
+import ../device { block_size }
+import ../failure { Error }
+import ../layout/features { Flags, Generation, can_preserve }
+import ../layout/pointer { Pointer }
+import ../layout/records { Record }
 import ./blocks
 import ./headers { Header }
 import ./space { Space }

@@ -1,5 +1,5 @@
-import /device { Card, MemoryCard }
-import /layout/pointer { hole }
+import ../device { Card, MemoryCard }
+import ../layout/pointer { hole }
 
 with Card = MemoryCard.new(2000)
 

@@ -1,8 +1,8 @@
 // A run of bytes that's kept in a tree of blocks. A change copies the blocks that it touches.
 
-import /device { block_size }
-import /failure { Error }
-import /layout/pointer { Height, Pointer, Tree, hole, max_height, pointer_size }
+import ../device { block_size }
+import ../failure { Error }
+import ../layout/pointer { Height, Pointer, Tree, hole, max_height, pointer_size }
 import ./blocks
 import ./transactions { Transaction }
 import ./views { View }

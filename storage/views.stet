@@ -1,9 +1,9 @@
 // A volume as one call of one driver sees it. Nothing here can write to the card.
 
-import /device { block_size }
-import /failure { Error }
-import /layout/features { Feature, Generation }
-import /layout/pointer { Pointer }
+import ../device { block_size }
+import ../failure { Error }
+import ../layout/features { Feature, Generation }
+import ../layout/pointer { Pointer }
 import ./blocks
 import ./headers { Header }
 

@@ -2,7 +2,7 @@ import crc
 import hytte { Feature, Generation, Volume }
 import random { Rng }
 import hytte/device { Card }
-import /storage/blocks { seal_at }
+import ../storage/blocks { seal_at }
 import ./future
 import ./helpers { fresh, make_album, photo, picture }
 import ./test_card { TestCard }

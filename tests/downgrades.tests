@@ -1,9 +1,9 @@
 import hytte { Feature, Split }
 import hytte/device { Card, MemoryCard }
-import /driver/paths
-import /layout/features { Flags }
-import /storage/transactions { Transaction }
-import /storage/views { View }
+import ../driver/paths
+import ../layout/features { Flags }
+import ../storage/transactions { Transaction }
+import ../storage/views { View }
 import ./audit { audit }
 import ./future
 import ./helpers { fresh, names_in, photo, picture }

@@ -1,6 +1,6 @@
 import hytte { Generation }
 import hytte/device { Card, MemoryCard }
-import /layout/features { Flags }
+import ../layout/features { Flags }
 import ./future
 import ./helpers { fresh }
 

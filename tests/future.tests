@@ -1,11 +1,11 @@
 // Stands in for a fourth generation, by writing what none of the three drivers knows.
 
-import /driver/paths
-import /layout/features { Flags }
-import /layout/pointer { Tree }
-import /storage/headers { Header }
-import /storage/transactions { Transaction }
-import /storage/trees
+import ../driver/paths
+import ../layout/features { Flags }
+import ../layout/pointer { Tree }
+import ../storage/headers { Header }
+import ../storage/transactions { Transaction }
+import ../storage/trees
 
 pub fn set_flags(flags: Flags) {
   headers.write(Header { ..headers.read(:third).header, flags })

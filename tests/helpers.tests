@@ -1,5 +1,5 @@
 import hytte { Feature, Generation, Volume }
-import /storage/views { View }
+import ../storage/views { View }
 
 pub fn fresh(generation: Generation, features: [Feature] = []) -> Volume {
   hytte.format(:third, features)

@@ -1,9 +1,9 @@
 import hytte { Generation }
 import hytte/device { Card }
-import /driver/indexes
-import /driver/paths
-import /layout/features { Flags }
-import /storage/views { View }
+import ../driver/indexes
+import ../driver/paths
+import ../layout/features { Flags }
+import ../storage/views { View }
 import ./audit { audit }
 import ./future
 import ./helpers { fill_card, fresh, make_album, photo, picture, used_blocks }

@@ -1,7 +1,7 @@
 import hytte { Feature, Generation }
 import hytte/device { Card, MemoryCard }
-import /layout/features { Flags }
-import /storage/views { View }
+import ../layout/features { Flags }
+import ../storage/views { View }
 import ./audit { audit }
 import ./future
 import ./helpers { fresh, picture, used_blocks }
