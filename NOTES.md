@@ -19,9 +19,9 @@
 - `format` refuses a card that has an intact header, whatever its flags, and overwrites anything else. To start afresh, zero the first two blocks.
 - Names are compared byte for byte, so case and Unicode form matter. A rename never replaces anything.
 - A lookup may write, in order to rebuild an index. If the driver may only read, or the card is full or write-protected, it searches the directory instead. If the card fails the write, the call fails, so mount a worn-out card with `read_only: true`.
-- An index never makes a change fail. If it doesn't fit or has decayed, it's left stale.
+- If a directory's index doesn't fit or has decayed, a change in that directory goes ahead and leaves it stale.
 - Overwriting a file needs room for the old and the new bytes at once. Removing works on a full card.
-- A change that fails with `:card_failed` may have been made. After any other failure, it wasn't.
+- If the card fails or becomes write-protected partway through a change, the change may have been made. After any other failure, it wasn't.
 - A downgrade needs a free block for each inline file, and changes nothing if it doesn't fit. Indexes stay on.
 - A downgrade splits `film` into `film.001`, `film.002` and so on, of 1 GiB each, or `film~2.001` if a name is taken. A long name is shortened to fit. The first part keeps the fields.
 - Damage is reported and not repaired, apart from one copy of the header, or an index's cells.
