@@ -8,7 +8,7 @@ import ./driver/downgrades
 import ./driver/files
 import ./driver/paths
 import ./failure
-import ./layout/features { Flags }
+import ./layout/features { Flags, can_preserve }
 import ./layout/fields
 import ./layout/records { Record }
 import ./storage/headers
@@ -73,6 +73,9 @@ pub fn Volume.features(self) -> List<Feature> fails Error uses Card {
 // Turns a feature on, which no driver does unasked. It may lock older drivers out.
 pub fn Volume.enable(self, feature: Feature) fails Error uses Card {
   claim before Card.write(_, _) { @may_write() }
+  claim if succeeds {
+    last headers.write(header) returned _ and header.flags.has(feature)
+  }
 
   if not @generation.knows(feature) { fail :unknown_feature }
   @commit((edit tx) => tx.flags.add(feature))
@@ -83,6 +86,9 @@ pub fn Volume.enable(self, feature: Feature) fails Error uses Card {
 // GiB.
 pub fn Volume.downgrade(self, target: Generation) -> List<Split> fails Error uses Card {
   claim before Card.write(_, _) { @may_write() }
+  claim if succeeds {
+    last headers.write(header) returned _ and can_preserve(target, header.flags)
+  }
 
   var splits = List<Split>()
   @change((edit tx) => splits = downgrades.downgrade(edit tx, target))

@@ -1,8 +1,12 @@
 // Following a path down from the root, and carrying an edit back up to it.
+//
+// An edit claims not to read the header again, so it writes under the flags that let it begin.
 
+import ../device { Card }
 import ../failure { Error }
 import ../layout/pointer { Tree }
 import ../layout/records { Record, is_valid_name }
+import ../storage/headers
 import ../storage/transactions { Transaction }
 import ../storage/trees
 import ../storage/views { View }
@@ -31,6 +35,8 @@ pub fn find(edit view: View, names: [Str]) -> Lookup {
 
 // Brings the indexes along a path up to date. Repeating the search shows up any that has decayed.
 pub fn reindex(edit tx: Transaction, names: [Str]) {
+  claim before Card.write(_, _) { headers.read never called }
+
   _ = edit_parent(edit tx, names, (edit inner, edit directory, name) => {
     directory.find(edit inner.view, name)
   })
@@ -73,6 +79,8 @@ fn edit_parent<T: Owned>(
 
 // Gives the record the path's last name, which has to be free.
 pub fn attach(edit tx: Transaction, names: [Str], record: Record) {
+  claim before Card.write(_, _) { headers.read never called }
+
   edit_parent(edit tx, names, (edit inner, edit directory, name) => {
     if directory.find(edit inner.view, name) is not none { fail Error.exists }
     directory.add(edit inner, Record { ..record, name })
@@ -81,6 +89,8 @@ pub fn attach(edit tx: Transaction, names: [Str], record: Record) {
 
 // Takes a record out of its directory, and leaves its blocks in use.
 pub fn detach(edit tx: Transaction, names: [Str]) -> Record {
+  claim before Card.write(_, _) { headers.read never called }
+
   edit_parent(edit tx, names, (edit inner, edit directory, name) => {
     slot = directory.find(edit inner.view, name) else fail Error.missing
     directory.remove(edit inner, slot)
@@ -89,6 +99,8 @@ pub fn detach(edit tx: Transaction, names: [Str]) -> Record {
 }
 
 pub fn remove(edit tx: Transaction, names: [Str]) {
+  claim before Card.write(_, _) { headers.read never called }
+
   record = detach(edit tx, names)
   if record.kind is :directory and record.size > 0 { fail Error.not_empty }
 
@@ -126,6 +138,8 @@ pub fn edit_record(
 }
 
 pub fn replace_records(edit tx: Transaction, names: [Str], all: [Record]) {
+  claim before Card.write(_, _) { headers.read never called }
+
   edit_directory(
     edit tx,
     names,

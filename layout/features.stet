@@ -34,6 +34,9 @@ pub fn Flags.has(self, feature: Feature) -> Bool {
 
 pub fn Flags.add(edit self, feature: Feature) {
   claim every other: Feature { @has(other) == (other == feature or (old self).has(other)) }
+  claim every generation: Generation {
+    if generation.knows(feature) { keeps_unknown_flags(generation, old self, self) }
+  }
 
   match feature.older_drivers {
     :read_write => @optional |= feature.bit
@@ -69,6 +72,14 @@ pub fn Flags.access_for(self, generation: Generation) -> Access {
 pub fn Flags.downgraded_to(self, generation: Generation) -> Flags {
   claim can_preserve(generation, result)
   claim if can_preserve(generation, self) { result == self }
+  claim every driver: Generation {
+    if can_preserve(driver, self) { keeps_unknown_flags(driver, self, result) }
+  }
+
+  claim every feature: Feature {
+    is_harmless = generation.knows(feature) or feature is :directory_indexes
+    result.has(feature) == (@has(feature) and is_harmless)
+  }
 
   known = known_flags(generation)
   Flags {
@@ -78,7 +89,7 @@ pub fn Flags.downgraded_to(self, generation: Generation) -> Flags {
   }
 }
 
-// These two spell the rule out case by case, and share no table or mask with the code.
+// These spell the rules out case by case, and share no table or mask with the code.
 pub spec fn can_understand(generation: Generation, flags: Flags) -> Bool {
   flags.needed_to_read == 0 or (flags.needed_to_read == 1 and generation is :third)
 }
@@ -86,4 +97,17 @@ pub spec fn can_understand(generation: Generation, flags: Flags) -> Bool {
 pub spec fn can_preserve(generation: Generation, flags: Flags) -> Bool {
   can_understand(generation, flags)
     and (flags.needed_to_write == 0 or (flags.needed_to_write == 1 and generation is not :first))
+}
+
+pub spec fn keeps_unknown_flags(generation: Generation, before: Flags, after: Flags) -> Bool {
+  after.unknown_to(generation) == before.unknown_to(generation)
+}
+
+// The bits of each word that a generation has to carry over. Halving a word leaves out its bit 0.
+spec fn Flags.unknown_to(self, generation: Generation) -> (Int, Int, Int) {
+  match generation {
+    :first => (@optional, @needed_to_write, @needed_to_read)
+    :second => (@optional / 2, @needed_to_write / 2, @needed_to_read)
+    :third => (@optional / 2, @needed_to_write / 2, @needed_to_read / 2)
+  }
 }

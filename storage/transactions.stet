@@ -2,7 +2,7 @@
 
 import ../device { block_size }
 import ../failure { Error }
-import ../layout/features { Flags, Generation, can_preserve }
+import ../layout/features { Flags, Generation, can_preserve, keeps_unknown_flags }
 import ../layout/pointer { Pointer }
 import ../layout/records { Record }
 import ./blocks
@@ -24,6 +24,12 @@ pub unique type Transaction {
 pub fn Transaction.begin(generation: Generation) -> Transaction {
   claim before blocks.write(_, _) { is_cleared_to_write(generation) }
   claim if succeeds { is_cleared_to_write(generation) }
+  claim if succeeds {
+    last headers.read returned found
+      and result.view.header == found.header
+      and result.view.generation == generation
+      and result.root == found.header.root
+  }
 
   found = headers.read(generation)
   header = found.header
@@ -84,6 +90,15 @@ pub fn Transaction.free_block(edit self, pointer: Pointer) {
 }
 
 pub fn Transaction.commit(take self) {
+  // No change, whichever call makes it, touches a flag or a spare byte that the driver doesn't
+  // know.
+  proved require keeps_unknown_flags(@view.generation, @view.header.flags, @flags)
+  claim before headers.write(header) {
+    header.flags == @flags and header.spare == @view.header.spare and header.root == @root
+  }
+
+  claim if succeeds { headers.write returned _ }
+
   // A removal copies each directory block once at most, so this much room is enough for any.
   if @space.capacity - @space.used < @directory_blocks { fail Error.full }
 

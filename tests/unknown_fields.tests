@@ -50,6 +50,21 @@ test "the header's unknown flags and spare bytes survive" {
   expect header.flags == Flags { optional: 0xf0 } and header.spare == List.filled(80, u8(7))
 }
 
+test "turning features on and off leaves the flags from the future alone" {
+  volume = fresh(each(:second, :third))
+  future.set_flags(Flags { optional: 0xffff_fffe })
+  for feature in Feature.all {
+    if volume.generation.knows(feature) { volume.enable(feature) }
+  }
+
+  needed_to_read = u32(Int(volume.generation is :third))
+  expect View.open(:third).header.flags
+    == Flags { optional: 0xffff_ffff, needed_to_write: 1, needed_to_read }
+
+  expect volume.downgrade(:first) == []
+  expect View.open(:first).header.flags == Flags { optional: 0xffff_ffff }
+}
+
 test "removing a record frees the blocks of fields that the driver doesn't know" {
   volume = fresh(:first)
   volume.write("a", "x")
