@@ -8,12 +8,24 @@ import ./driver/downgrades
 import ./driver/files
 import ./driver/paths
 import ./failure
-import ./layout/features { Flags, can_preserve }
+import ./layout/features { Flags, can_preserve, can_understand }
 import ./layout/fields
 import ./layout/records { Record }
 import ./storage/headers
 import ./storage/transactions { Transaction, is_cleared_to_write }
 import ./storage/views { View }
+
+// These cover any call that's added later. All that writes is a format or a transaction, and a
+// transaction is only begun where `read_only` is checked.
+claim never uses Card.write except [
+  headers.format,
+  Transaction.begin,
+  Transaction.add_block,
+  Transaction.add_blocks,
+  Transaction.commit,
+]
+
+claim never uses Transaction.begin except [Volume.begin]
 
 pub type Generation = features.Generation
 pub type Feature = features.Feature
@@ -40,6 +52,8 @@ spec fn Volume.may_write(self) -> Bool { not @read_only and is_cleared_to_write(
 
 // Puts an empty volume on a card that has none.
 pub fn format(generation: Generation, with_features: [Feature] = []) fails Error uses Card {
+  claim before Card.write(_, _) { headers.card_has_no_volume() }
+
   if not with_features.all(feature => generation.knows(feature)) { fail :unknown_feature }
   headers.format(Flags.of(with_features))
 }
@@ -57,6 +71,12 @@ pub fn mount(generation: Generation, read_only: Bool = false) -> Volume fails Er
 // What a driver of this generation may do with the card.
 pub fn access(generation: Generation) -> Access fails Error uses Card {
   claim never uses Card.write
+  claim if succeeds {
+    last Card.read(0, copies) returned :done
+      and headers.copy_that_counts(copies) is some(block)
+      and (result is :read_write) == can_preserve(generation, headers.flags_in(block))
+      and (result is :refused) == not can_understand(generation, headers.flags_in(block))
+  }
 
   found = headers.read(generation) catch :refused { return :refused }
   found.header.flags.access_for(generation)
@@ -257,11 +277,16 @@ fn Volume.change(self, apply: fn(edit Transaction) fails Error) {
 }
 
 fn Volume.commit(self, apply: fn(edit Transaction) fails Error) {
-  if @read_only { fail Error.read_only }
-
-  var tx = Transaction.begin(@generation)
+  var tx = @begin()
   apply(edit tx)
   tx.commit()
+}
+
+fn Volume.begin(self) -> Transaction {
+  claim before Transaction.begin(generation) { generation == @generation and not @read_only }
+
+  if @read_only { fail Error.read_only }
+  Transaction.begin(@generation)
 }
 
 fn kind_of(view: View, record: Record) -> Kind {

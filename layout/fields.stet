@@ -96,6 +96,7 @@ proof fn removal_spares_unknown(all: [Field], tag: u16, generation: Generation) 
 pub fn Fields.decode(bytes: [u8]) -> Fields {
   // With the claim on `encode`, this says that what's read is written back byte for byte.
   claim if succeeds { encoding(result.all) == bytes }
+  claim succeeds or fails :damaged(_)
 
   if bytes.size > max_fields_size { fail Error.damaged("a record has too many fields") }
 

@@ -55,6 +55,8 @@ pub fn name_of(bytes: [u8]) -> [u8] { bytes[name_at..name_at + Int(bytes[name_si
 
 // Reads the record that `bytes` begins with.
 pub fn Record.decode(bytes: [u8]) -> Record {
+  claim succeeds or fails :damaged(_)
+
   length = length_of(bytes)
   name = name_of(bytes).utf8() else fail Error.damaged("a name isn't UTF-8")
   kind = Kind.all.first_where(kind => kind.code == bytes[kind_at])

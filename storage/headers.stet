@@ -1,5 +1,6 @@
 // The volume's header. Writing it is what makes a change happen.
 
+import crc
 import ../device { Card, block_size }
 import ../failure { Error }
 import ../layout/features { Flags, Generation, can_understand }
@@ -33,13 +34,24 @@ pub data Header {
   spare: List<u8> = List.filled(root_at - spare_at, u8(0)),
   root: Record = Record { kind: :directory, name: "" },
   page_sides: List<u8> = List.filled(blocks.seal_at - page_sides_at, u8(0)),
-}
+} where spare.size == root_at - spare_at, page_sides.size == blocks.seal_at - page_sides_at
 
 // A copy lags if the last change was interrupted, or if it has decayed.
 pub data Found { header: Header, lagging_copy: Size? }
 
 pub fn read(generation: Generation) -> Found {
   claim if succeeds { can_understand(generation, result.header.flags) }
+  claim if succeeds {
+    last Card.read(0, copies) returned :done
+      and copy_that_counts(copies) is some(block)
+      and holds(block, result.header)
+  }
+
+  claim if fails :refused {
+    last Card.read(0, copies) returned :done
+      and copy_that_counts(copies) is some(block)
+      and not can_understand(generation, flags_in(block))
+  }
 
   copies = read_copies()
   bytes = newest_intact(copies) else fail Error.not_formatted
@@ -59,6 +71,8 @@ pub fn read(generation: Generation) -> Found {
 
 // Has to come before a change, which may overwrite blocks that the lagging copy leads to.
 pub fn Found.mend(self) {
+  claim before Card.write(_, block) { is_header(block) and holds(block, @header) }
+
   block = @lagging_copy else return
   blocks.flush()  // If the last flush failed, the good copy may only be in the card's cache.
   blocks.write(block, @header.encode())
@@ -67,6 +81,11 @@ pub fn Found.mend(self) {
 
 // One copy is safely on the card before the other is touched, so a power cut tears one at most.
 pub fn write(header: Header) {
+  claim before Card.write(_, block) { is_header(block) and holds(block, header) }
+  claim if succeeds {
+    Card.write(0, _) returned :done and Card.write(1, _) returned :done
+  }
+
   bytes = header.encode()
   for block in 0..header_copies {
     blocks.write(block, bytes)
@@ -76,6 +95,8 @@ pub fn write(header: Header) {
 
 // Never replaces a volume, since an old device would otherwise wipe any that it can't read.
 pub fn format(flags: Flags) {
+  claim before Card.write(_, _) { card_has_no_volume() }
+
   block_count = Card.block_count()
   if not (min_blocks <= block_count <= max_blocks) { fail Error.unsupported_card_size }
   if newest_intact(read_copies()) is not none { fail Error.already_formatted }
@@ -89,6 +110,8 @@ fn read_copies() -> List<u8> {
 }
 
 fn newest_intact(copies: [u8]) -> [u8]? {
+  claim if copies.size == 8192 { result == copy_that_counts(copies) }
+
   first = copies[..block_size]
   second = copies[block_size..]
   match (is_intact(first), is_intact(second)) {
@@ -110,6 +133,8 @@ fn decode_flags(bytes: [u8]) -> Flags {
 }
 
 fn decode(bytes: [u8], flags: Flags) -> Header {
+  claim succeeds or fails :damaged(_)
+
   root = Record.decode(bytes[root_at..page_sides_at])
   if root.kind is not :directory { fail Error.damaged("the root isn't a directory") }
 
@@ -128,21 +153,64 @@ fn decode(bytes: [u8], flags: Flags) -> Header {
 }
 
 fn Header.encode(self) -> List<u8> {
-  var bytes = copy magic.bytes
-  bytes.put_le64(@sequence)
-  for word in [@flags.optional, @flags.needed_to_write, @flags.needed_to_read] {
-    bytes.put_le32(word)
-  }
+  claim is_header(result) and holds(result, self)
 
-  for count in [@block_count, @used_blocks, @directory_blocks, @search_from, @started_pages] {
-    bytes.put_le32(count)
-  }
-
-  bytes.extend(@spare)
-  bytes.extend(@root.encode())
-  bytes.grow_to(page_sides_at, 0)
-  bytes.extend(@page_sides)
-  bytes.grow_to(block_size, 0)
+  var bytes = blocks.zeros(1)
+  root = @root.encode()
+  bytes[root_at..page_sides_at][..root.size].copy_from(root)
+  bytes[page_sides_at..blocks.seal_at].copy_from(@page_sides)
+  bytes.store_le64(sequence_at, @sequence)
+  bytes.store_le32(block_count_at, @block_count)
+  bytes.store_le32(used_blocks_at, @used_blocks)
+  bytes.store_le32(directory_blocks_at, @directory_blocks)
+  bytes.store_le32(search_from_at, @search_from)
+  bytes.store_le32(started_pages_at, @started_pages)
+  bytes.store_le32(flags_at, @flags.optional)
+  bytes.store_le32(flags_at + 4, @flags.needed_to_write)
+  bytes.store_le32(flags_at + 8, @flags.needed_to_read)
+  bytes[spare_at..root_at].copy_from(@spare)
+  bytes[..sequence_at].copy_from(magic)
   blocks.seal(edit bytes)
   bytes
+}
+
+// The rest is FORMAT.md's account of the header. It shares no offset or helper with the code.
+
+// The last thing that was read from the card was both headers, and neither was intact.
+pub spec fn card_has_no_volume() -> Bool {
+  last Card.read(0, copies) returned :done
+    and copies.size == 8192
+    and not is_header(copies[..4096])
+    and not is_header(copies[4096..])
+}
+
+pub spec fn copy_that_counts(copies: [u8]) -> [u8]? {
+  if copies.size != 8192 { return none }
+
+  (first, second) = (copies[..4096], copies[4096..])
+  if not is_header(first) {
+    return if is_header(second) { second } else { none }
+  }
+
+  if is_header(second) and second.load_le64(8) > first.load_le64(8) { second } else { first }
+}
+
+spec fn is_header(block: [u8]) -> Bool {
+  block.size == 4096
+    and block[..8] == "HYTTE-FS"
+    and block.load_le32(4092) == crc.crc32c(0, block[..4092])
+}
+
+pub spec fn flags_in(block: [u8]) -> Flags {
+  require block.size == 4096
+
+  Flags {
+    optional: block.load_le32(16),
+    needed_to_write: block.load_le32(20),
+    needed_to_read: block.load_le32(24),
+  }
+}
+
+spec fn holds(block: [u8], header: Header) -> Bool {
+  block.size == 4096 and flags_in(block) == header.flags and block[48..128] == header.spare
 }

@@ -60,3 +60,23 @@ test "a header with a new layout is refused, and isn't mistaken for damage or a 
   expect read(:third) fails :refused
   expect format(Flags {}) fails :already_formatted
 }
+
+test "a header is laid out as FORMAT.md says" {
+  var header = Header {
+    sequence: 1,
+    flags: Flags { optional: 2, needed_to_write: 3, needed_to_read: 4 },
+    block_count: 5,
+    used_blocks: 6,
+    directory_blocks: 7,
+    search_from: 8,
+    started_pages: 9,
+  }
+
+  header.spare.fill(10)
+  header.page_sides.fill(11)
+  bytes = header.encode()
+  expect bytes.starts_with("HYTTE-FS") and bytes.load_le64(8) == 1
+  expect bytes[16..48].chunks(4).map(word => word.load_le32(0)) == [2, 3, 4, 5, 6, 7, 8, 9]
+  expect bytes[48..128] == header.spare and bytes[1984..4092] == header.page_sides
+  expect bytes[128..1984] == concat([[25, 0, 2], List.filled(1853, u8(0))])
+}

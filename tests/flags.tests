@@ -1,6 +1,7 @@
 import hytte { Generation }
 import hytte/device { Card, MemoryCard }
 import ../layout/features { Flags }
+import ../storage/blocks
 import ./future
 import ./helpers { fresh }
 
@@ -69,4 +70,25 @@ test "a feature is only turned on by a driver that knows it, and may write" {
 
   future.set_flags(Flags { needed_to_write: 2 })
   expect camera.enable(:wide_sizes) fails :read_only
+}
+
+test "a volume from the future isn't mended or formatted, even with one header torn" {
+  fresh(:first).write("a", "fjord")
+  future.set_flags(each(Flags { needed_to_write: 1 << 31 }, Flags { needed_to_read: 1 << 31 }))
+  blocks.write(each(0, 1), blocks.zeros(1))
+  writes = Card.write.calls.size
+
+  generation = each(Generation.all)
+  expect hytte.format(generation) fails :already_formatted
+  if hytte.access(generation) is not :refused {
+    expect hytte.mount(generation).remove("a") fails :read_only
+  }
+
+  expect Card.write.calls.size == writes
+}
+
+test "a card that can't be read isn't taken for a blank one" {
+  Card.read.answer_next(:failed)
+  expect hytte.format(:first) fails :card_failed
+  expect Card.write never called
 }
