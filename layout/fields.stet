@@ -131,4 +131,26 @@ pub spec fn encoding(fields: [Field]) -> [u8] {
     + last.value
 }
 
-spec fn two_bytes(n: Int) -> [u8] { [u8.wrap(n), u8.wrap(n / 256)] }
+pub spec fn two_bytes(n: Int) -> [u8] { [u8.wrap(n), u8.wrap(n / 256)] }
+
+pub proof fn encoding_is_unambiguous(a: [Field], b: [Field]) {
+  require encoding(a) == encoding(b) and encoding(a).size <= 0xffff
+  claim a == b
+
+  encoding_from_front(a)
+  encoding_from_front(b)
+  if a.size > 0 and b.size > 0 {
+    prove a[0].tag == b[0].tag and a[0].value.size == b[0].value.size
+    prove a[0].value == b[0].value
+    encoding_is_unambiguous(a[1..], b[1..])
+  }
+}
+
+proof fn encoding_from_front(all: [Field]) {
+  claim if all.first() is some(field) {
+    encoding(all)
+      == two_bytes(field.tag) + two_bytes(field.value.size) + field.value + encoding(all[1..])
+  }
+
+  if all.size > 1 { encoding_from_front(all[..all.size - 1]) }
+}

@@ -2,7 +2,7 @@
 
 import ../failure { Error }
 import ./features { Generation }
-import ./fields { Fields }
+import ./fields { Fields, two_bytes }
 import ./pointer { Tree }
 
 pub const max_name_size = 255
@@ -39,6 +39,7 @@ pub fn is_valid_name(name: Str) -> Bool {
 // The length of the record that `bytes` begins with.
 pub fn length_of(bytes: [u8]) -> Size {
   claim if succeeds { name_at + bytes[name_size_at] <= result <= bytes.size }
+  claim if succeeds { result == bytes.load_le16(0) }
 
   if bytes.size < name_at { fail Error.damaged("a record is cut short") }
 
@@ -55,6 +56,8 @@ pub fn name_of(bytes: [u8]) -> [u8] { bytes[name_at..name_at + Int(bytes[name_si
 
 // Reads the record that `bytes` begins with.
 pub fn Record.decode(bytes: [u8]) -> Record {
+  // With the claim on `encode`, this says that what's read is written back byte for byte.
+  claim if succeeds { result.encoding() == bytes[..length_of(bytes)] }
   claim succeeds or fails :damaged(_)
 
   length = length_of(bytes)
@@ -71,6 +74,8 @@ pub fn Record.decode(bytes: [u8]) -> Record {
 }
 
 pub fn Record.encode(self) -> List<u8> {
+  claim result == @encoding()
+
   var bytes: List<u8> = [0, 0, @kind.code, u8(@name.size)]
   bytes.put_le32(@size)
   bytes.put_le64(@revision)
@@ -79,6 +84,37 @@ pub fn Record.encode(self) -> List<u8> {
   @fields.encode(edit bytes)
   bytes.store_le16(0, u16(bytes.size))
   bytes
+}
+
+// The record's bytes, as FORMAT.md lays them out.
+pub spec fn Record.encoding(self) -> [u8] {
+  opaque
+
+  rest = @name.bytes + fields.encoding(@fields.all)
+  two_bytes(25 + rest.size)
+    + [if @kind is :file { 1 } else { 2 }, u8.wrap(@name.size)]
+    + @size.le_bytes()
+    + @revision.le_bytes()
+    + @tree.root.block.le_bytes()
+    + @tree.root.checksum.le_bytes()
+    + [u8(@tree.height)]
+    + rest
+}
+
+// Whatever follows it in its block, a record that's written is never read as any other.
+pub proof fn reads_back(record: Record, bytes: [u8]) {
+  require record.encoding().is_prefix_of(bytes)
+  require record.name.size <= 255 and record.encoding().size <= 0xffff
+  claim if Record.decode(bytes) returns found { found == record }
+
+  if Record.decode(bytes) returns found {
+    unfold record.encoding()
+    unfold found.encoding()
+    prove found.encoding() == record.encoding()
+    prove found.name.size == record.name.size
+    prove fields.encoding(found.fields.all) == fields.encoding(record.fields.all)
+    fields.encoding_is_unambiguous(found.fields.all, record.fields.all)
+  }
 }
 
 // Tells later generations that whatever they worked out from the contents is out of date. It never
