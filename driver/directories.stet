@@ -2,7 +2,7 @@
 
 import ../device { block_size }
 import ../failure { Error }
-import ../layout/fields { index_tag }
+import ../layout/fields { index_tag, two_bytes }
 import ../layout/pointer { Tree }
 import ../layout/records { Record, keeps_unknown_fields }
 import ../storage/transactions { Transaction }
@@ -25,6 +25,14 @@ pub type Directory {
 
 // A record, and where it is. It's good until its directory is next edited.
 pub type Slot { pub readonly record: Record, block: Size, from: Size, to: Size }
+
+spec fn Slot.is_in(self, packed: [u8]) -> Bool {
+  @from <= @to <= packed.size and packed[@from..@to] == @record.encoding()
+}
+
+spec fn Slot.spliced(self, packed: [u8], replacement: [u8]) -> [u8] {
+  packed[..min(@from, packed.size)] + replacement + packed[min(@to, packed.size)..]
+}
 
 pub fn Directory.open(view: View, record: Record) -> Directory {
   claim if succeeds and result.index is :current(_) { made_for(record) == some(record.revision) }
@@ -90,6 +98,10 @@ fn Directory.current_index(self, edit tx: Transaction) -> Index {
 }
 
 pub fn Directory.find(edit self, edit view: View, name: Str) -> Slot? {
+  claim if succeeds and result is not none {
+    last find_in_block(_, _, name) returned found and found == result
+  }
+
   if @index is :current(index) {
     // The directory itself may be sound, so a decayed index only goes stale.
     return @find_by(index, edit view, name) catch :damaged(_) {
@@ -114,6 +126,10 @@ fn Directory.find_by_scan(self, edit view: View, name: Str) -> Slot? {
 }
 
 pub fn Directory.records(self, edit view: View) -> List<Record> {
+  claim if succeeds {
+    result.map(record => some(record)) == Record.decode.calls.map(call => call.result)
+  }
+
   var all = List<Record>()
   @each_encoded(edit view, (_, bytes) => all.push(Record.decode(bytes)))
 
@@ -127,6 +143,19 @@ pub fn Directory.records(self, edit view: View) -> List<Record> {
 
 // The directory mustn't have the record's name yet.
 pub fn Directory.add(edit self, edit tx: Transaction, record: Record) {
+  // It goes in a new block, or after all that the last one held.
+  claim if succeeds {
+    last Directory.write_block(_, _, @block_count - 1, written) returned _
+      and if @block_count == old @block_count {
+        last Directory.read_block(_, _, @block_count - 1) returned held
+          and written == held + record.encoding()
+      } else {
+        @block_count == old @block_count + 1 and written == record.encoding()
+      }
+  }
+
+  claim Directory.write_block.calls.size <= 1
+
   var packed = record.encode(), block = @block_count
   if block > 0 {
     last = @read_block(edit tx.view, block - 1)
@@ -141,6 +170,14 @@ pub fn Directory.add(edit self, edit tx: Transaction, record: Record) {
 pub fn Directory.replace(edit self, edit tx: Transaction, slot: Slot, record: Record) {
   require record.name == slot.record.name
 
+  // It takes the slot's place between the same neighbors, or else it's moved.
+  claim if succeeds {
+    (Directory.remove(_, _, slot) returned _ and Directory.add(_, _, record) returned _)
+      or (last Directory.read_block(_, _, slot.block) returned held
+        and last Directory.write_block(_, _, slot.block, written) returned _
+        and written == slot.spliced(held, record.encoding()))
+  }
+
   before = @read_block(edit tx.view, slot.block)
   after = concat([before[..slot.from], record.encode(), before[slot.to..]])
   if after.size <= room_in_block { return @write_block(edit tx, slot.block, after) }
@@ -151,12 +188,45 @@ pub fn Directory.replace(edit self, edit tx: Transaction, slot: Slot, record: Re
 
 // Fills the gap from the last block, so that a directory shrinks as it empties.
 pub fn Directory.remove(edit self, edit tx: Transaction, slot: Slot) {
+  // Only the slot's own bytes are left out of its block.
+  claim if succeeds {
+    any Directory.read_block(_, _, block) returned held {
+      rest = slot.spliced(held, [])
+      block == slot.block
+        and if block == old @block_count - 1 {
+          Directory.write_last_block(_, _, rest) returned _
+        } else {
+          Directory.top_up(_, _, block, rest) returned _
+        }
+    }
+  }
+
   var packed = @read_block(edit tx.view, slot.block)
   packed.remove_range(slot.from, slot.to)
   @index.note_removed(edit tx, slot.record.name, slot.block)
-  last = @block_count - 1
-  if slot.block == last { return @write_last_block(edit tx, packed) }
+  if slot.block == @block_count - 1 {
+    @write_last_block(edit tx, packed)
+  } else {
+    @top_up(edit tx, slot.block, packed)
+  }
+}
 
+// Writes a block with these records, and as many of the last block's as fit after them.
+fn Directory.top_up(edit self, edit tx: Transaction, block: Size, packed: [u8]) {
+  // Between the two blocks, no byte is lost, changed or repeated.
+  claim if succeeds {
+    last Directory.read_block(_, _, old @block_count - 1) returned donor
+      and any Directory.write_block(_, _, at, filled) returned _ {
+        at == block
+          and if last Directory.write_last_block(_, _, left) returned _ {
+            filled + left == packed + donor
+          } else {
+            filled == packed
+          }
+      }
+  }
+
+  last = @block_count - 1
   donor = @read_block(edit tx.view, last)
   var moved = 0
   while moved < donor.size {
@@ -165,21 +235,36 @@ pub fn Directory.remove(edit self, edit tx: Transaction, slot: Slot) {
 
     name = records.name_of(donor[moved..])
     @index.note_removed(edit tx, name, last)
-    @index.note_added(edit tx, name, slot.block)
+    @index.note_added(edit tx, name, block)
     moved += length
   }
 
-  @write_block(edit tx, slot.block, packed + donor[..moved])
+  @write_block(edit tx, block, packed + donor[..moved])
   if moved > 0 { @write_last_block(edit tx, donor[moved..]) }
 }
 
 // Packs the directory afresh in one pass, which is quicker than replacing records one by one.
 pub fn Directory.replace_all(edit self, edit tx: Transaction, all: [Record]) {
+  claim if succeeds {
+    @block_count == pack(all).size
+      and every block, packed in pack(all) { Directory.write_block(_, _, block, packed) returned _ }
+  }
+
   if @index is :current(index) { @index = :stale(index.tree) }
   trees.truncate(edit tx, edit @tree, 0)
 
+  blocks = pack(all)
+  for block, packed in blocks { @write_block(edit tx, block, packed) }
+  @block_count = blocks.size
+}
+
+fn pack(all: [Record]) -> List<List<u8>> {
+  claim result.flat_map(packed => packed) == all.flat_map(record => record.encoding())
+
   var blocks = List<List<u8>>()
-  for record in all {
+  for at, record in all {
+    invariant blocks.flat_map(packed => packed) == all[..at].flat_map(done => done.encoding())
+
     bytes = record.encode()
     if edit blocks.last() is some(last) and last.size + bytes.size <= room_in_block {
       last.extend(bytes)
@@ -188,11 +273,14 @@ pub fn Directory.replace_all(edit self, edit tx: Transaction, all: [Record]) {
     }
   }
 
-  for block, packed in blocks { @write_block(edit tx, block, packed) }
-  @block_count = blocks.size
+  blocks
 }
 
 fn find_in_block(block: Size, packed: [u8], name: Str) -> Slot? {
+  claim if succeeds and result is some(slot) {
+    slot.block == block and slot.record.name == name and slot.is_in(packed)
+  }
+
   var from = 0
   while from < packed.size {
     to = from + records.length_of(packed[from..])
@@ -234,6 +322,10 @@ fn Directory.each_encoded(self, edit view: View, visit: fn(Size, [u8]) fails Err
   })
 }
 
+spec fn is_block_of(block: [u8], packed: [u8]) -> Bool {
+  block.size == 4096 and (two_bytes(packed.size) + packed).is_prefix_of(block)
+}
+
 fn records_in(block: [u8]) -> [u8] {
   size = Int(block.load_le16(0))
   if not (1 <= size <= room_in_block) { fail Error.damaged("a directory's block is malformed") }
@@ -241,12 +333,22 @@ fn records_in(block: [u8]) -> [u8] {
 }
 
 fn Directory.read_block(self, edit view: View, block: Size) -> List<u8> {
+  claim if succeeds {
+    any trees.read(_, tree, offset, bytes) returned _ {
+      tree == @tree and offset == block * 4096 and is_block_of(bytes, result)
+    }
+  }
+
   var bytes = [u8(0); block_size]
   trees.read(edit view, @tree, block * block_size, edit bytes)
   records_in(bytes)
 }
 
 fn Directory.write_block(edit self, edit tx: Transaction, block: Size, packed: [u8]) {
+  claim if succeeds {
+    last trees.write(_, _, block * 4096, bytes) returned _ and is_block_of(bytes, packed)
+  }
+
   var bytes = [u8(0); block_size]
   bytes.store_le16(0, u16(packed.size))
   bytes[records_at..records_at + packed.size].copy_from(packed)
@@ -254,6 +356,15 @@ fn Directory.write_block(edit self, edit tx: Transaction, block: Size, packed: [
 }
 
 fn Directory.write_last_block(edit self, edit tx: Transaction, packed: [u8]) {
+  claim if succeeds {
+    if packed.is_empty() {
+      @block_count == old @block_count - 1
+    } else {
+      @block_count == old @block_count
+        and Directory.write_block(_, _, @block_count - 1, packed) returned _
+    }
+  }
+
   if not packed.is_empty() { return @write_block(edit tx, @block_count - 1, packed) }
 
   @block_count -= 1
