@@ -7,6 +7,7 @@ import ./driver/directories { Directory }
 import ./driver/downgrades
 import ./driver/files
 import ./driver/paths
+import ./driver/trails { Trail }
 import ./failure
 import ./layout/features { Flags, can_preserve, can_understand }
 import ./layout/fields
@@ -26,6 +27,19 @@ claim never uses Card.write except [
 ]
 
 claim never uses Transaction.begin except [Volume.begin]
+
+// A directory can only be edited on a trail, since the others here have no transaction.
+claim never uses Directory.open except [
+  Trail.open,
+  paths.find,
+  directories.children_of,
+  directories.index_of,
+]
+
+claim never uses Transaction.check_in_root except [Trail.save, paths.edit_record]
+
+// No other call may change a field that the driver doesn't know.
+claim never uses Transaction.allow_change_to except [Volume.set_field]
 
 pub type Generation = features.Generation
 pub type Feature = features.Feature
@@ -119,7 +133,7 @@ pub fn Volume.downgrade(self, target: Generation) -> List<Split> fails Error use
 pub fn Volume.index_state(self, path: Str) -> IndexState fails Error uses Card {
   claim before Card.write(_, _) { @may_write() }
 
-  @inspect(path, (edit view, record) => match Directory.open(view, record).index {
+  @inspect(path, (edit view, record) => match directories.index_of(view, record) {
     :absent => IndexState.absent
     :stale(_) => :stale
     :current(_) => :current
@@ -138,7 +152,7 @@ pub fn Volume.list(self, path: Str) -> List<Entry> fails Error uses Card {
   claim before Card.write(_, _) { @may_write() }
 
   var entries = @inspect(path, (edit view, record) => {
-    children = Directory.open(view, record).records(edit view)
+    children = directories.children_of(edit view, record)
     children.map(child => Entry { name: child.name, kind: kind_of(view, child) })
   })
 
@@ -230,12 +244,9 @@ pub fn Volume.field(self, path: Str, tag: ApplicationTag) -> List<u8>? fails Err
 pub fn Volume.set_field(self, path: Str, tag: ApplicationTag, value: [u8]?) fails Error uses Card {
   claim before Card.write(_, _) { @may_write() }
 
-  @edit_record(path, (edit _, edit record) => {
-    bytes = value else return record.fields.remove(tag)
-    fits = record.fields.set(tag, bytes)
-    if not fits or record.fields.application_size() > fields.max_application_size {
-      fail Error.record_full
-    }
+  @edit_record(path, (edit tx, edit record) => {
+    tx.allow_change_to(tag)
+    record.fields.set_for_application(tag, value)
   })
 }
 
@@ -284,6 +295,9 @@ fn Volume.commit(self, apply: fn(edit Transaction) fails Error) {
 
 fn Volume.begin(self) -> Transaction {
   claim before Transaction.begin(generation) { generation == @generation and not @read_only }
+  claim if succeeds {
+    not result.is_root_out and result.flags == result.view.header.flags
+  }
 
   if @read_only { fail Error.read_only }
   Transaction.begin(@generation)

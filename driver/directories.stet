@@ -16,7 +16,7 @@ const blocks_per_request = 32
 const min_indexed_blocks = 2
 
 // Edits don't touch `record`. They only reach it through `close`, which raises its revision.
-pub type Directory {
+pub unique type Directory {
   pub readonly record: Record,
   tree: Tree,
   block_count: Size,
@@ -44,10 +44,23 @@ pub fn Directory.open(view: View, record: Record) -> Directory {
   Directory { record, tree: record.tree, block_count: record.size, index }
 }
 
+// These two only look, so their callers needn't hold a directory that could be edited.
+pub fn children_of(edit view: View, record: Record) -> List<Record> {
+  Directory.open(view, record).records(edit view)
+}
+
+pub fn index_of(view: View, record: Record) -> indexes.Status { Directory.open(view, record).index }
+
 // Returns the directory's new record, with a current index if this driver keeps them.
 pub fn Directory.close(take self, edit tx: Transaction) -> Record {
   claim if succeeds {
     keeps_unknown_fields(old tx.view.generation, @record, result)
+  }
+
+  claim if succeeds {
+    (result.kind, result.name) == (@record.kind, @record.name)
+      and (result.tree, result.size) == (@tree, @block_count)
+      and result.revision > @record.revision
   }
 
   // However often the frame changes a directory, its revision never meets the index's again.
@@ -169,6 +182,7 @@ pub fn Directory.add(edit self, edit tx: Transaction, record: Record) {
 
 pub fn Directory.replace(edit self, edit tx: Transaction, slot: Slot, record: Record) {
   require record.name == slot.record.name
+  proved require tx.may_replace(slot.record, record)
 
   // It takes the slot's place between the same neighbors, or else it's moved.
   claim if succeeds {

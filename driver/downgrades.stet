@@ -5,7 +5,7 @@ import ../layout/features { Feature, Generation, can_preserve }
 import ../layout/records { Record, max_name_size }
 import ../storage/transactions { Transaction }
 import ../storage/views { View }
-import ./directories { Directory }
+import ./directories
 import ./files
 import ./paths
 
@@ -14,6 +14,8 @@ pub data Split { path: Text, parts: List<Text> }
 
 // Touches only the directories that hold something in the target's way. Indexes aren't in its way.
 pub fn downgrade(edit tx: Transaction, target: Generation) -> List<Split> {
+  proved require not tx.is_root_out
+  claim if succeeds { not tx.is_root_out }
   claim if succeeds { can_preserve(target, tx.flags) }
 
   var splits = List<Split>()
@@ -25,7 +27,7 @@ pub fn downgrade(edit tx: Transaction, target: Generation) -> List<Split> {
     if visited.has(record.tree.root.block) { fail Error.damaged("a directory is in two places") }
     visited.add(record.tree.root.block)
 
-    children = Directory.open(tx.view, record).records(edit tx.view)
+    children = directories.children_of(edit tx.view, record)
     for child in children {
       if child.kind is :directory and child.size > 0 {
         pending.push(("{path}/{child.name}", child))
@@ -52,6 +54,9 @@ fn rewrite_directory(
   children: [Record],
   target: Generation,
 ) -> List<Split> {
+  proved require not tx.is_root_out
+  claim if succeeds { not tx.is_root_out }
+
   var rewritten = List<Record>(), splits = List<Split>()
   var taken = Set.of(children.map(child => copy child.name))
   for child in children {

@@ -3,7 +3,7 @@
 import ../failure { Error }
 import ../layout/features { Feature }
 import ../layout/fields { inline_data_tag, wide_size_tag }
-import ../layout/records { Record, keeps_unknown_fields }
+import ../layout/records { Record, keeps_unknown_fields, shows_changes }
 import ../storage/transactions { Transaction }
 import ../storage/trees
 import ../storage/views { View }
@@ -36,6 +36,7 @@ pub fn read(edit view: View, record: Record, offset: Size, count: Size) -> List<
 
 pub fn write(edit tx: Transaction, edit record: Record, offset: Size, data: [u8]) {
   claim keeps_unknown_fields(old tx.view.generation, old record, record)
+  claim if succeeds { shows_changes(old record, record) }
 
   size = size_of(tx.view, record) else fail Error.too_large
   if not data.is_empty() {
@@ -45,6 +46,7 @@ pub fn write(edit tx: Transaction, edit record: Record, offset: Size, data: [u8]
 
 pub fn resize(edit tx: Transaction, edit record: Record, new_size: Size) {
   claim keeps_unknown_fields(old tx.view.generation, old record, record)
+  claim if succeeds { shows_changes(old record, record) }
 
   rewrite(edit tx, edit record, new_size, 0, [])
 }
@@ -52,6 +54,7 @@ pub fn resize(edit tx: Transaction, edit record: Record, new_size: Size) {
 // Gives the file its new size, with `data` at `offset`, and keeps it wherever that size belongs.
 fn rewrite(edit tx: Transaction, edit record: Record, new_size: Int, offset: Size, data: [u8]) {
   claim keeps_unknown_fields(old tx.view.generation, old record, record)
+  claim if succeeds { shows_changes(old record, record) }
 
   size = size_of(tx.view, record) else fail Error.too_large
   if fits_inline(tx.view, record, new_size) {

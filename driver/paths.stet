@@ -1,6 +1,7 @@
-// Following a path down from the root, and carrying an edit back up to it.
+// Finding and editing records by their paths.
 //
-// An edit claims not to read the header again, so it writes under the flags that let it begin.
+// Each edit claims to save the trail that it opens. It also claims not to read the header again, so
+// it writes under the flags that let it begin.
 
 import ../device { Card }
 import ../failure { Error }
@@ -10,7 +11,8 @@ import ../storage/headers
 import ../storage/transactions { Transaction }
 import ../storage/trees
 import ../storage/views { View }
-import ./directories { Directory, Slot }
+import ./directories { Directory }
+import ./trails { Trail }
 
 // Every path starts at the root, so slashes at its ends make no difference.
 pub fn parse(path: Str) -> List<Str> {
@@ -35,70 +37,51 @@ pub fn find(edit view: View, names: [Str]) -> Lookup {
 
 // Brings the indexes along a path up to date. Repeating the search shows up any that has decayed.
 pub fn reindex(edit tx: Transaction, names: [Str]) {
+  proved require not tx.is_root_out
+  claim if succeeds { not tx.is_root_out }
   claim before Card.write(_, _) { headers.read never called }
 
-  _ = edit_parent(edit tx, names, (edit inner, edit directory, name) => {
-    directory.find(edit inner.view, name)
-  })
+  (parent, name) = split_last(names)
+  var trail = Trail.open(edit tx, parent)
+  _ = trail.directory.find(edit tx.view, name)
+  trail.save(edit tx)
 }
 
-// Each directory above holds a pointer to the one below, so they all change too.
-fn edit_directory<T: Owned>(
-  edit tx: Transaction,
-  names: [Str],
-  change: fn(edit Transaction, edit Directory) -> T fails Error,
-) -> T {
-  var directory = Directory.open(tx.view, tx.root), above = List<(Directory, Slot)>()
-  for name in names {
-    slot = directory.find(edit tx.view, name) else fail Error.missing
-    above.push((replace(edit directory, Directory.open(tx.view, slot.record)), slot))
-  }
-
-  outcome = change(edit tx, edit directory)
-
-  while above.pop() is some((parent, slot)) {
-    record = replace(edit directory, parent).close(edit tx)
-    directory.replace(edit tx, slot, record)
-  }
-
-  tx.root = directory.close(edit tx)
-  outcome
-}
-
-// Passes `change` the directory that the path ends in, and the path's last name.
-fn edit_parent<T: Owned>(
-  edit tx: Transaction,
-  names: [Str],
-  change: fn(edit Transaction, edit Directory, Str) -> T fails Error,
-) -> T {
+fn split_last(names: [Str]) -> ([Str], Str) {
   name = names.last() else fail Error.invalid_path
-  edit_directory(edit tx, names[..names.size - 1], (edit inner, edit directory) => {
-    change(edit inner, edit directory, name)
-  })
+  (names[..names.size - 1], name)
 }
 
 // Gives the record the path's last name, which has to be free.
 pub fn attach(edit tx: Transaction, names: [Str], record: Record) {
+  proved require not tx.is_root_out
+  claim if succeeds { not tx.is_root_out }
   claim before Card.write(_, _) { headers.read never called }
 
-  edit_parent(edit tx, names, (edit inner, edit directory, name) => {
-    if directory.find(edit inner.view, name) is not none { fail Error.exists }
-    directory.add(edit inner, Record { ..record, name })
-  })
+  (parent, name) = split_last(names)
+  var trail = Trail.open(edit tx, parent)
+  if trail.directory.find(edit tx.view, name) is not none { fail Error.exists }
+  trail.directory.add(edit tx, Record { ..record, name })
+  trail.save(edit tx)
 }
 
 // Takes a record out of its directory, and leaves its blocks in use.
 pub fn detach(edit tx: Transaction, names: [Str]) -> Record {
+  proved require not tx.is_root_out
+  claim if succeeds { not tx.is_root_out }
   claim before Card.write(_, _) { headers.read never called }
 
-  edit_parent(edit tx, names, (edit inner, edit directory, name) => {
-    slot = directory.find(edit inner.view, name) else fail Error.missing
-    directory.remove(edit inner, slot)
-    slot.record
-  })
+  (parent, name) = split_last(names)
+  var trail = Trail.open(edit tx, parent)
+  slot = trail.directory.find(edit tx.view, name) else fail Error.missing
+  trail.directory.remove(edit tx, slot)
+  trail.save(edit tx)
+  slot.record
 }
 
 pub fn remove(edit tx: Transaction, names: [Str]) {
+  proved require not tx.is_root_out
+  claim if succeeds { not tx.is_root_out }
   claim before Card.write(_, _) { headers.read never called }
 
   record = detach(edit tx, names)
@@ -117,32 +100,37 @@ pub fn edit_record(
   create: Bool,
   change: fn(edit Transaction, edit Record) fails Error,
 ) {
+  proved require not tx.is_root_out
+  claim if succeeds { not tx.is_root_out }
+  claim before Card.write(_, _) { headers.read never called } except [change]
+
   if names.is_empty() {
-    var root = tx.root
+    var root = tx.check_out_root()
     change(edit tx, edit root)
-    tx.root = root
-    return
+    return tx.check_in_root(root)
   }
 
-  edit_parent(edit tx, names, (edit inner, edit directory, name) => {
-    found = directory.find(edit inner.view, name)
-    if found is none and not create { fail Error.missing }
+  (parent, name) = split_last(names)
+  var trail = Trail.open(edit tx, parent)
+  found = trail.directory.find(edit tx.view, name)
+  if found is none and not create { fail Error.missing }
 
-    var record = copy found?.record else Record { kind: :file, name }
-    change(edit inner, edit record)
-    match found {
-      some(slot) => directory.replace(edit inner, slot, record)
-      none => directory.add(edit inner, record)
-    }
-  })
+  var record = copy found?.record else Record { kind: :file, name }
+  change(edit tx, edit record)
+  match found {
+    some(slot) => trail.directory.replace(edit tx, slot, record)
+    none => trail.directory.add(edit tx, record)
+  }
+
+  trail.save(edit tx)
 }
 
 pub fn replace_records(edit tx: Transaction, names: [Str], all: [Record]) {
+  proved require not tx.is_root_out
+  claim if succeeds { not tx.is_root_out }
   claim before Card.write(_, _) { headers.read never called }
 
-  edit_directory(
-    edit tx,
-    names,
-    (edit inner, edit directory) => directory.replace_all(edit inner, all),
-  )
+  var trail = Trail.open(edit tx, names)
+  trail.directory.replace_all(edit tx, all)
+  trail.save(edit tx)
 }

@@ -69,6 +69,15 @@ pub fn Fields.remove(edit self, tag: u16) {
   @all.retain(field => field.tag != tag)
 }
 
+// Sets one of the application's fields, or removes it if `value` is none.
+pub fn Fields.set_for_application(edit self, tag: ApplicationTag, value: [u8]?) {
+  claim @without(tag) == (old self).without(tag)
+  claim if succeeds { @get(tag) == value }
+
+  bytes = value else return @remove(tag)
+  if not @set(tag, bytes) or @application_size() > max_application_size { fail Error.record_full }
+}
+
 pub spec fn Fields.without(self, tag: u16) -> [Field] { @all.filter(field => field.tag != tag) }
 
 // The fields that a generation has to carry over, in order.

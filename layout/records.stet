@@ -2,7 +2,7 @@
 
 import ../failure { Error }
 import ./features { Generation }
-import ./fields { Fields, two_bytes }
+import ./fields { ApplicationTag, Fields, two_bytes }
 import ./pointer { Tree }
 
 pub const max_name_size = 255
@@ -125,4 +125,24 @@ pub fn Record.mark_changed(edit self) {
 
 pub spec fn keeps_unknown_fields(generation: Generation, before: Record, after: Record) -> Bool {
   after.fields.unknown_to(generation) == before.fields.unknown_to(generation)
+}
+
+// What any record has to be to take another's place. `caller_tag` names a field that the
+// application has asked to change.
+pub spec fn may_follow(
+  generation: Generation,
+  caller_tag: ApplicationTag?,
+  before: Record,
+  after: Record,
+) -> Bool {
+  after.kind == before.kind
+    and shows_changes(before, after)
+    and (keeps_unknown_fields(generation, before, after)
+      or (caller_tag is some(tag) and after.fields.without(tag) == before.fields.without(tag)))
+}
+
+// The revision never falls, and only stays the same if the contents do.
+pub spec fn shows_changes(before: Record, after: Record) -> Bool {
+  after.revision > before.revision
+    or (after.revision, after.tree, after.size) == (before.revision, before.tree, before.size)
 }

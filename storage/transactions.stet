@@ -3,8 +3,9 @@
 import ../device { block_size }
 import ../failure { Error }
 import ../layout/features { Flags, Generation, can_preserve, keeps_unknown_flags }
+import ../layout/fields { ApplicationTag }
 import ../layout/pointer { Pointer }
-import ../layout/records { Record }
+import ../layout/records { Record, may_follow }
 import ./blocks
 import ./headers { Header }
 import ./space { Space }
@@ -15,9 +16,11 @@ const max_unwritten_blocks = 1024
 // Dropping one without `commit` abandons it, as it has only written to free space.
 pub unique type Transaction {
   pub view: View,
-  pub root: Record,
+  pub readonly root: Record,
   pub flags: Flags,
   pub directory_blocks: Int,
+  pub readonly is_root_out: ProofOnly<Bool> = proof_only(false),
+  pub readonly caller_tag: ProofOnly<ApplicationTag?> = proof_only(none),
   space: Space,
 }
 
@@ -29,6 +32,9 @@ pub fn Transaction.begin(generation: Generation) -> Transaction {
       and result.view.header == found.header
       and result.view.generation == generation
       and result.root == found.header.root
+      and result.flags == found.header.flags
+      and not result.is_root_out
+      and result.caller_tag is none
   }
 
   found = headers.read(generation)
@@ -49,6 +55,28 @@ pub fn Transaction.begin(generation: Generation) -> Transaction {
 // generation can't preserve.
 pub spec fn is_cleared_to_write(generation: Generation) -> Bool {
   last headers.read returned found and can_preserve(generation, found.header.flags)
+}
+
+// Notes, for the proofs alone, that the application has asked for this field of its own to change.
+pub fn Transaction.allow_change_to(edit self, tag: ApplicationTag) { @caller_tag = proof_only(tag) }
+
+pub spec fn Transaction.may_replace(self, before: Record, after: Record) -> Bool {
+  may_follow(@view.generation, @caller_tag, before, after)
+}
+
+// Returns the root for an edit, which has to be checked in before another starts, or the commit.
+pub fn Transaction.check_out_root(edit self) -> Record {
+  proved require not @is_root_out
+
+  @is_root_out = proof_only(true)
+  @root
+}
+
+pub fn Transaction.check_in_root(edit self, take record: Record) {
+  proved require @may_replace(@root, record)
+
+  @is_root_out = proof_only(false)
+  @root = record
 }
 
 // Lets a large write fail before it has filled the card.
@@ -90,6 +118,8 @@ pub fn Transaction.free_block(edit self, pointer: Pointer) {
 }
 
 pub fn Transaction.commit(take self) {
+  proved require not @is_root_out
+
   // No change, whichever call makes it, touches a flag or a spare byte that the driver doesn't
   // know.
   proved require keeps_unknown_flags(@view.generation, @view.header.flags, @flags)
