@@ -38,6 +38,11 @@ claim never uses Directory.open except [
 
 claim never uses Transaction.check_in_root except [Trail.save, paths.edit_record]
 
+// `Directory.replace` makes a record keep its unknown fields and its revision. These are the only
+// ways round it, and a rename and a downgrade have claims of their own.
+claim never uses Directory.remove except [Directory.replace, Volume.remove, Volume.rename]
+claim never uses Directory.replace_all except [downgrades.rewrite_directory]
+
 // No other call may change a field that the driver doesn't know.
 claim never uses Transaction.allow_change_to except [Volume.set_field]
 
@@ -213,6 +218,8 @@ pub fn Volume.resize(self, path: Str, size: Size) fails Error uses Card {
 // Moves a file or a directory, with its fields. It never replaces anything.
 pub fn Volume.rename(self, from: Str, to: Str) fails Error uses Card {
   claim before Card.write(_, _) { @may_write() }
+  claim before paths.attach(_, _, record) { last paths.detach returned moved and moved == record }
+  claim before Transaction.commit(_) { last paths.attach returned _ }
 
   source = paths.parse(from)
   target = paths.parse(to)

@@ -1,11 +1,11 @@
 // A directory that's open for lookups and edits.
 
-import ../device { block_size }
+import ../device { Card, block_size }
 import ../failure { Error }
 import ../layout/fields { index_tag, two_bytes }
 import ../layout/pointer { Tree }
 import ../layout/records { Record, keeps_unknown_fields }
-import ../storage/transactions { Transaction }
+import ../storage/transactions { Transaction, keeps_its_header }
 import ../storage/trees
 import ../storage/views { View }
 import ./indexes { Index, Lead, made_for }
@@ -22,6 +22,9 @@ pub unique type Directory {
   block_count: Size,
   pub readonly index: indexes.Status,
 }
+  claim every pub method {
+    before Card.write(_, _) { keeps_its_header() }
+  }
 
 // A record, and where it is. It's good until its directory is next edited.
 pub type Slot { pub readonly record: Record, block: Size, from: Size, to: Size }

@@ -1,9 +1,10 @@
 // Rewriting a volume so that an older generation can write to it.
 
+import ../device { Card }
 import ../failure { Error }
 import ../layout/features { Feature, Generation, can_preserve }
-import ../layout/records { Record, max_name_size }
-import ../storage/transactions { Transaction }
+import ../layout/records { Record, keeps_unknown_fields, max_name_size }
+import ../storage/transactions { Transaction, keeps_its_header }
 import ../storage/views { View }
 import ./directories
 import ./files
@@ -17,6 +18,9 @@ pub fn downgrade(edit tx: Transaction, target: Generation) -> List<Split> {
   proved require not tx.is_root_out
   claim if succeeds { not tx.is_root_out }
   claim if succeeds { can_preserve(target, tx.flags) }
+  claim before rewrite_directory(_, _, directory, children, _) {
+    last directories.children_of(_, directory) returned listed and listed == children
+  }
 
   var splits = List<Split>()
   if tx.flags.access_for(target) is :read_write { return splits }
@@ -35,7 +39,7 @@ pub fn downgrade(edit tx: Transaction, target: Generation) -> List<Split> {
     }
 
     if children.any(child => obstacle(tx.view, child, target) is not none) {
-      splits.append(rewrite_directory(edit tx, path, children, target))
+      splits.append(rewrite_directory(edit tx, path, record, children, target))
     }
   }
 
@@ -51,15 +55,25 @@ fn obstacle(view: View, record: Record, target: Generation) -> Feature? {
 fn rewrite_directory(
   edit tx: Transaction,
   path: Str,
+  directory: Record,
   children: [Record],
   target: Generation,
 ) -> List<Split> {
   proved require not tx.is_root_out
   claim if succeeds { not tx.is_root_out }
+  claim before Card.write(_, _) { keeps_its_header() }
+  claim before paths.replace_records(_, _, listed, all) {
+    listed == directory
+      and every child in children { is_carried_into(all, child, old tx.view.generation) }
+  }
 
   var rewritten = List<Record>(), splits = List<Split>()
   var taken = Set.of(children.map(child => copy child.name))
-  for child in children {
+  for done, child in children {
+    invariant every earlier in children[..done] {
+      is_carried_into(rewritten, earlier, old tx.view.generation)
+    }
+
     match obstacle(tx.view, child, target) {
       none | some(:directory_indexes) => rewritten.push(child)
       some(:inline_data) => {
@@ -80,12 +94,25 @@ fn rewrite_directory(
     }
   }
 
-  paths.replace_records(edit tx, paths.parse(path), rewritten)
+  paths.replace_records(edit tx, paths.parse(path), directory, rewritten)
   splits
+}
+
+// A directory's record isn't touched. A file keeps its unknown fields, and its name unless it's
+// wide.
+spec fn is_carried_into(all: [Record], child: Record, generation: Generation) -> Bool {
+  any record in all {
+    record == child
+      or (child.kind is :file
+        and keeps_unknown_fields(generation, child, record)
+        and (record.name == child.name or child.size == 0xffff_ffff))
+  }
 }
 
 // "film.001", "film.002" and so on. If one of those is taken, "film~2.001" and so on.
 fn part_names(name: Str, count: Size, taken: Set<Text>) -> List<Text> {
+  claim result.size == count
+
   digits = max(3, "{count}".size)
   var attempt = 1
   loop {

@@ -1,10 +1,11 @@
 // The size and the contents of a file.
 
+import ../device { Card }
 import ../failure { Error }
 import ../layout/features { Feature }
 import ../layout/fields { inline_data_tag, wide_size_tag }
 import ../layout/records { Record, keeps_unknown_fields, shows_changes }
-import ../storage/transactions { Transaction }
+import ../storage/transactions { Transaction, keeps_its_header }
 import ../storage/trees
 import ../storage/views { View }
 
@@ -55,6 +56,7 @@ pub fn resize(edit tx: Transaction, edit record: Record, new_size: Size) {
 fn rewrite(edit tx: Transaction, edit record: Record, new_size: Int, offset: Size, data: [u8]) {
   claim keeps_unknown_fields(old tx.view.generation, old record, record)
   claim if succeeds { shows_changes(old record, record) }
+  claim before Card.write(_, _) { keeps_its_header() }
 
   size = size_of(tx.view, record) else fail Error.too_large
   if fits_inline(tx.view, record, new_size) {
@@ -120,9 +122,16 @@ pub fn feature_used(view: View, record: Record) -> Feature? {
 
 // Divides a wide file into files that any driver can hold. The first keeps its fields.
 pub fn split(edit tx: Transaction, record: Record) -> List<Record> {
+  claim if succeeds and record.size > 0 {
+    result.size > 0 and keeps_unknown_fields(old tx.view.generation, record, result[0])
+  }
+
   size = size_of(tx.view, record) else fail Error.too_large
   var all = List<Record>()
   for at, piece in trees.split(edit tx, record.tree, size) {
+    invariant all.size == at
+    invariant if at > 0 { keeps_unknown_fields(old tx.view.generation, record, all[0]) }
+
     var file = if at == 0 { record } else { Record { kind: :file, name: record.name } }
     file.tree = piece.tree
     set_size(tx.view, edit file, piece.size)

@@ -1,13 +1,8 @@
 // Finding and editing records by their paths.
-//
-// Each edit claims to save the trail that it opens. It also claims not to read the header again, so
-// it writes under the flags that let it begin.
 
-import ../device { Card }
 import ../failure { Error }
 import ../layout/pointer { Tree }
 import ../layout/records { Record, is_valid_name }
-import ../storage/headers
 import ../storage/transactions { Transaction }
 import ../storage/trees
 import ../storage/views { View }
@@ -39,7 +34,6 @@ pub fn find(edit view: View, names: [Str]) -> Lookup {
 pub fn reindex(edit tx: Transaction, names: [Str]) {
   proved require not tx.is_root_out
   claim if succeeds { not tx.is_root_out }
-  claim before Card.write(_, _) { headers.read never called }
 
   (parent, name) = split_last(names)
   var trail = Trail.open(edit tx, parent)
@@ -56,7 +50,12 @@ fn split_last(names: [Str]) -> ([Str], Str) {
 pub fn attach(edit tx: Transaction, names: [Str], record: Record) {
   proved require not tx.is_root_out
   claim if succeeds { not tx.is_root_out }
-  claim before Card.write(_, _) { headers.read never called }
+  claim before Trail.save(trail, _) {
+    last Directory.add(directory, _, added) returned _
+      and identical(trail.directory, directory)
+      and added == Record { ..record, name: added.name }
+      and added.name == names.last()
+  }
 
   (parent, name) = split_last(names)
   var trail = Trail.open(edit tx, parent)
@@ -69,7 +68,16 @@ pub fn attach(edit tx: Transaction, names: [Str], record: Record) {
 pub fn detach(edit tx: Transaction, names: [Str]) -> Record {
   proved require not tx.is_root_out
   claim if succeeds { not tx.is_root_out }
-  claim before Card.write(_, _) { headers.read never called }
+  claim if succeeds {
+    last Directory.find returned some(slot) and slot.record == result
+  }
+
+  claim before Trail.save(trail, _) {
+    last Directory.remove(directory, _, slot) returned _
+      and identical(trail.directory, directory)
+      and last Directory.find(_, _, name) returned found
+      and (found, some(name)) == (some(slot), names.last())
+  }
 
   (parent, name) = split_last(names)
   var trail = Trail.open(edit tx, parent)
@@ -82,7 +90,6 @@ pub fn detach(edit tx: Transaction, names: [Str]) -> Record {
 pub fn remove(edit tx: Transaction, names: [Str]) {
   proved require not tx.is_root_out
   claim if succeeds { not tx.is_root_out }
-  claim before Card.write(_, _) { headers.read never called }
 
   record = detach(edit tx, names)
   if record.kind is :directory and record.size > 0 { fail Error.not_empty }
@@ -102,7 +109,14 @@ pub fn edit_record(
 ) {
   proved require not tx.is_root_out
   claim if succeeds { not tx.is_root_out }
-  claim before Card.write(_, _) { headers.read never called } except [change]
+  claim before Trail.save(trail, _) {
+    if last Directory.find returned none {
+      last Directory.add(directory, _, _) returned _ and identical(trail.directory, directory)
+    } else {
+      last Directory.replace(directory, _, _, _) returned _
+        and identical(trail.directory, directory)
+    }
+  }
 
   if names.is_empty() {
     var root = tx.check_out_root()
@@ -125,12 +139,20 @@ pub fn edit_record(
   trail.save(edit tx)
 }
 
-pub fn replace_records(edit tx: Transaction, names: [Str], all: [Record]) {
+// `listed` is the directory as it was when the records were read from it.
+pub fn replace_records(edit tx: Transaction, names: [Str], listed: Record, all: [Record]) {
   proved require not tx.is_root_out
   claim if succeeds { not tx.is_root_out }
-  claim before Card.write(_, _) { headers.read never called }
+  claim before Trail.save(trail, _) {
+    last Directory.replace_all(directory, _, all) returned _
+      and identical(trail.directory, directory)
+      and directory.record == listed
+  }
 
   var trail = Trail.open(edit tx, names)
+
+  // Records from any other listing would undo changes, and put back old revisions.
+  if trail.directory.record != listed { fail Error.damaged("two directories have the same path") }
   trail.directory.replace_all(edit tx, all)
   trail.save(edit tx)
 }

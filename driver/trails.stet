@@ -1,9 +1,10 @@
 // The directories from the root down to one that's being edited. Each holds a pointer to the one
 // below, so they all change.
 
+import ../device { Card }
 import ../failure { Error }
 import ../layout/records { Record }
-import ../storage/transactions { Transaction }
+import ../storage/transactions { Transaction, keeps_its_header }
 import ./directories { Directory, Slot }
 
 pub unique type Trail { above: List<(Directory, Slot)>, pub directory: Directory }
@@ -27,6 +28,7 @@ pub fn Trail.open(edit tx: Transaction, names: [Str]) -> Trail {
 
 pub fn Trail.save(take self, edit tx: Transaction) {
   proved require @starts_at(tx.root)
+  claim before Card.write(_, _) { keeps_its_header() }
 
   // What's closed is the directory as it was edited, and then each parent once it has its child.
   claim before Directory.close(directory, _) {

@@ -1,6 +1,6 @@
 // A change to a volume, which reaches the card whole or not at all.
 
-import ../device { block_size }
+import ../device { Card, block_size }
 import ../failure { Error }
 import ../layout/features { Flags, Generation, can_preserve, keeps_unknown_flags }
 import ../layout/fields { ApplicationTag }
@@ -56,6 +56,10 @@ pub fn Transaction.begin(generation: Generation) -> Transaction {
 pub spec fn is_cleared_to_write(generation: Generation) -> Bool {
   last headers.read returned found and can_preserve(generation, found.header.flags)
 }
+
+// An edit doesn't read the header again, so it writes under the flags that let it begin. Claiming
+// this spares the proof of each call a long search through the edit's code.
+pub spec fn keeps_its_header() -> Bool { headers.read never called }
 
 // Notes, for the proofs alone, that the application has asked for this field of its own to change.
 pub fn Transaction.allow_change_to(edit self, tag: ApplicationTag) { @caller_tag = proof_only(tag) }
@@ -128,6 +132,7 @@ pub fn Transaction.commit(take self) {
   }
 
   claim if succeeds { headers.write returned _ }
+  claim before Card.write(_, _) { keeps_its_header() }
 
   // A removal copies each directory block once at most, so this much room is enough for any.
   if @space.capacity - @space.used < @directory_blocks { fail Error.full }

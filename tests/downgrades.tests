@@ -1,7 +1,9 @@
 import hytte { Feature, Split }
 import hytte/device { Card, MemoryCard }
 import ../driver/paths
+import ../driver/trails { Trail }
 import ../layout/features { Flags }
+import ../layout/records { Record }
 import ../storage/transactions { Transaction }
 import ../storage/views { View }
 import ./audit { audit }
@@ -42,7 +44,8 @@ test "a wide file is split into parts that hold all of its bytes" {
   camera.make_directory("d")
   camera.write("d/film", "0")
   for n in 1..=4 { camera.write_at("d/film", (n << 30) - 1, "<{n}") }
-  future.add_field("d/film", 0x9000, "thumb")
+  camera.set_field("d/film", 0x4000, "nordlys")
+  for tag in [u16(0x9000), 0x0003, 0x7fff] { future.add_field("d/film", tag, "thumb") }
   fields = audit().get("/d/film")?.foreign_fields
 
   parts = List.filled_by(5, n => "/d/film.00{n + 1}")
@@ -52,6 +55,7 @@ test "a wide file is split into parts that hold all of its bytes" {
 
   frame = hytte.mount(:first)
   expect frame.stat("d/film") is none and frame.read(parts[4]) == "4".bytes
+  expect frame.field(parts[0], 0x4000) == copy "nordlys".bytes
   for n in 0..4 {
     expect frame.read_at(parts[n], 0, 1) == "{n}".bytes
     expect frame.read_at(parts[n], (1 << 30) - 1, 9) == "<".bytes
@@ -94,4 +98,21 @@ test "a downgrade stops at a directory that's in two places" {
   paths.attach(edit tx, ["twin"], record)
   tx.commit()
   expect laptop.downgrade(:first) fails :damaged("a directory is in two places")
+}
+
+test "a downgrade doesn't write one directory's records into another of the same name" {
+  laptop = fresh(:third, [:inline_data])
+  for path in ["a", "b"] { laptop.make_directory(path) }
+  laptop.write("a/photo", picture(1, 5000))
+  laptop.write("b/note", "hei")
+
+  var tx = Transaction.begin(:third)
+  record = paths.detach(edit tx, ["b"])
+  var trail = Trail.open(edit tx, [])
+  trail.directory.add(edit tx, Record { ..record, name: "a" })
+  trail.save(edit tx)
+  tx.commit()
+
+  expect laptop.downgrade(:first) fails :damaged("two directories have the same path")
+  expect laptop.read("a/photo") == picture(1, 5000)
 }
