@@ -8,7 +8,7 @@ import ../layout/records { Record, keeps_unknown_fields }
 import ../storage/transactions { Transaction, keeps_its_header }
 import ../storage/trees
 import ../storage/views { View }
-import ./indexes { Index, Lead, made_for }
+import ./indexes { Index, Lead, is_ahead, is_behind, made_for }
 
 const records_at = 2
 const room_in_block = block_size - records_at
@@ -22,6 +22,12 @@ pub unique type Directory {
   block_count: Size,
   pub readonly index: indexes.Status,
 }
+  // An index is only trusted at the revision that it was made for, and only searched if it's
+  // trusted.
+  claim if @index is :current(_) { made_for(@record) == some(@record.revision) }
+  claim every pub method {
+    if old @index is not :current(_) { Index.blocks_for never called }
+  }
   claim every pub method {
     before Card.write(_, _) { keeps_its_header() }
   }
@@ -72,6 +78,14 @@ pub fn Directory.close(take self, edit tx: Transaction) -> Record {
       made_for(result) == some(revision) and revision < result.revision
     }
   }
+
+  // A stale index is never passed off as current. It has to be built again.
+  claim if succeeds and is_behind(@record) {
+    made_for(result) != some(result.revision) or indexes.build returned _
+  }
+
+  // No generation makes an index for a revision that's yet to come, which the frame might reach.
+  claim if succeeds and not is_ahead(@record) { not is_ahead(result) }
 
   var record = @record
   record.mark_changed()

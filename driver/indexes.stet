@@ -2,9 +2,9 @@
 
 import xxh
 import ../failure { Error }
-import ../layout/fields { index_tag }
+import ../layout/fields { ApplicationTag, index_tag }
 import ../layout/pointer { Tree, tree_size }
-import ../layout/records { Record }
+import ../layout/records { Record, may_follow }
 import ../storage/transactions { Transaction }
 import ../storage/trees
 import ../storage/views { View }
@@ -45,7 +45,34 @@ pub spec fn made_for(directory: Record) -> u64? {
   (try directory.fields.get(index_tag)).le64(revision_at)
 }
 
+pub spec fn is_behind(directory: Record) -> Bool {
+  made_for(directory) is some(revision) and revision < directory.revision
+}
+
+pub spec fn is_ahead(directory: Record) -> Bool {
+  made_for(directory) is some(revision) and revision > directory.revision
+}
+
+// Whatever record the frame puts in a directory's place, a change to the contents leaves the index
+// behind, and one that's behind stays so.
+pub proof fn frame_leaves_it_behind(before: Record, after: Record, caller_tag: ApplicationTag?) {
+  require may_follow(:first, caller_tag, before, after) and not is_ahead(before)
+  claim made_for(after) == made_for(before) and not is_ahead(after)
+  claim if is_behind(before) or (after.tree, after.size) != (before.tree, before.size) {
+    made_for(after) is none or is_behind(after)
+  }
+
+  fields.frame_knows_no_field(before.fields)
+  fields.frame_knows_no_field(after.fields)
+  if caller_tag is some(tag) {
+    fields.removal_spares_other_tags(before.fields.all, tag, index_tag)
+    fields.removal_spares_other_tags(after.fields.all, tag, index_tag)
+  }
+}
+
 pub fn Index.field_for(self, revision: u64) -> List<u8> {
+  claim result.le64(9) == revision
+
   concat([@tree.encode(), revision.le_bytes(), @count.le_bytes(), [u8(@bits)]])
 }
 

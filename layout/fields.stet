@@ -102,6 +102,17 @@ proof fn removal_spares_unknown(all: [Field], tag: u16, generation: Generation) 
   if all.size > 0 { removal_spares_unknown(all[..all.size - 1], tag, generation) }
 }
 
+pub proof fn removal_spares_other_tags(all: [Field], removed: u16, tag: u16) {
+  claim if removed != tag {
+    all.filter(field => field.tag != removed).first_where(field => field.tag == tag)
+      == all.first_where(field => field.tag == tag)
+  }
+
+  if all.size > 0 { removal_spares_other_tags(all[..all.size - 1], removed, tag) }
+}
+
+pub proof fn frame_knows_no_field(fields: Fields) { claim fields.unknown_to(:first) == fields.all }
+
 pub fn Fields.decode(bytes: [u8]) -> Fields {
   // With the claim on `encode`, this says that what's read is written back byte for byte.
   claim if succeeds { encoding(result.all) == bytes }
