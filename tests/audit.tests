@@ -4,10 +4,11 @@
 import crc
 import xxh
 import hytte/device { Card }
+import ./contents { Contents }
 
 pub data Item {
   is_directory: Bool = false,
-  contents: List<u8> = [],                     // No more than the first 64 KiB.
+  contents: Contents = Contents {},
   foreign_fields: List<(u16, List<u8>)> = [],  // Those that none of the three generations knows.
 }
 
@@ -125,7 +126,7 @@ fn Audit.check_index(edit self, field: [u8], revision: u64, leads: [(u32, Int)])
   }
 }
 
-fn Audit.contents(edit self, record: RawRecord) -> List<u8> {
+fn Audit.contents(edit self, record: RawRecord) -> Contents {
   var size = record.size
   expect (size == 0xffff_ffff) == (record.field(0x0001) is not none)
   if record.field(0x0001) is some(wide_size) {
@@ -135,15 +136,15 @@ fn Audit.contents(edit self, record: RawRecord) -> List<u8> {
 
   if record.field(0x0002) is some(data) {
     expect bit(@header[24..], 0) == 1 and data.size == size and record.tree.load_le32(0) == 0
-    return data
+    return Contents.of(data)
   }
 
-  var contents = List.filled(min(size, 65536), u8(0))
+  var contents = Contents { size }
   for number, bytes in @leaves(record.tree) {
     start = number * 4096
     count = min(size - start, 4096)
     expect count > 0 and bytes[count..] == List.filled(4096 - count, u8(0))
-    if start < contents.size { contents[start..start + count].copy_from(bytes[..count]) }
+    contents.write(start, bytes[..count])
   }
 
   contents

@@ -1,20 +1,26 @@
 // The three generations take turns with one card, and have to agree with a plain map of paths.
 
-import hytte { Generation, Volume }
+import hytte { Generation, Split, Volume }
 import random { Rng }
 import hytte/device { Card }
+import ../layout/features { Flags }
+import ../storage/views { View }
 import ./audit { Item, audit }
+import ./contents { Contents }
+import ./future
 import ./helpers { names_in, picture }
 import ./test_card { TestCard }
 
-with Card = TestCard { size: 600 }
+with Card = TestCard { size: 1000 }
+
+const max_narrow_size = (1 << 32) - 2
 
 type Action =
   | make_directory(Text)
   | write(Text, data: List<u8>)
   | write_at(Text, offset: Size, data: List<u8>)
   | resize(Text, size: Size)
-  | set_field(Text, tag: u16, value: List<u8>)
+  | set_field(Text, tag: u16, value: List<u8>?)
   | rename(from: Text, to: Text)
   | remove(Text)
 
@@ -25,6 +31,8 @@ fn Model.may_read(self, generation: Generation) -> Bool { generation is :third o
 fn Model.may_write(self, generation: Generation) -> Bool {
   @may_read(generation) and (generation is not :first or not @is_wide)
 }
+
+fn Model.allows_size(self, size: Int) -> Bool { @is_wide or size <= max_narrow_size }
 
 fn parent_of(path: Str) -> Str { path.cut_last('/').0 }
 
@@ -40,19 +48,17 @@ fn Model.item(self, path: Str) -> edit Item { @items.get(path) else panic("{path
 fn Model.apply(edit self, action: Action) -> Bool {
   match action {
     :make_directory(path) if @can_create(path) => @items[path] = Item { is_directory: true }
-    :write(path, data) if @can_create(path) => @items[path] = Item { contents: data }
-    :write(path, data) if @is_file(path) => @item(path).contents = data
+    :write(path, data) if @can_create(path) => @items[path] = Item { contents: Contents.of(data) }
+    :write(path, data) if @is_file(path) => @item(path).contents = Contents.of(data)
     :write_at(path, offset, data) if @is_file(path) => if not data.is_empty() {
-      @item(path).contents.grow_to(offset + data.size, 0)
-      @item(path).contents[offset..offset + data.size].copy_from(data)
+      if not @allows_size(offset + data.size) { return false }
+      @item(path).contents.write(offset, data)
     }
-    :resize(path, size) if @is_file(path) => {
-      @item(path).contents.truncate(size)
-      @item(path).contents.grow_to(size, 0)
-    }
+    :resize(path, size) if @is_file(path) and @allows_size(size) =>
+      @item(path).contents.resize(size)
     :set_field(path, tag, value) if @items.has(path) => {
       @item(path).foreign_fields.retain(field => field.0 != tag)
-      @item(path).foreign_fields.push((tag, value))
+      if value is some(bytes) { @item(path).foreign_fields.push((tag, bytes)) }
     }
     :rename(from, to) if from == to => return @items.has(from)
     :rename(from, to) if @items.has(from) and @can_create(to) and not to.starts_with("{from}/") => {
@@ -68,6 +74,24 @@ fn Model.apply(edit self, action: Action) -> Bool {
   }
 
   true
+}
+
+// Each wide file, and no other, has to become parts of 1 GiB beside it, under any names that are
+// free.
+fn Model.split_wide_files(edit self, splits: [Split]) {
+  wide = @items.keys().filter(path => @item(path).contents.size > max_narrow_size)
+  expect splits.map(split => split.path).sorted() == wide.sorted()
+
+  for split in splits {
+    whole = @items.swap_remove(split.path) else panic("it's one of the keys")
+    expect split.parts.size == whole.contents.size.ceil_div(1 << 30)
+    for position, path in split.parts {
+      expect @can_create(path) and parent_of(path) == parent_of(split.path)
+      @items[path] = Item { contents: whole.contents.gigabyte(position) }
+    }
+
+    @item(split.parts[0]).foreign_fields = whole.foreign_fields
+  }
 }
 
 fn perform(volume: Volume, action: Action) {
@@ -92,7 +116,11 @@ fn is_accepted(volume: Volume, action: Action) -> Bool {
 }
 
 // The names are long so that directories span blocks, and few so that they often meet.
-fn some_path(edit rng: Rng) -> Text {
+fn some_path(model: Model, edit rng: Rng) -> Text {
+  if rng.below(2) == 0 and rng.choice(model.items.keys()) is some(path) and path != "" {
+    return path
+  }
+
   parent = ["", "/a", "/a", "/a/b"][rng.below(4)]
   if rng.below(12) == 0 {
     "{parent}/{["a", "b"][rng.below(2)]}"
@@ -105,17 +133,24 @@ fn long_path(parent: Str, number: Int) -> Text { "{parent}/{number.zero_pad(250)
 
 fn some_size(edit rng: Rng) -> Size { [0, 1, 300, 512, 513, 4096, 9000][rng.below(7)] }
 
-fn some_action(edit rng: Rng) -> Action {
-  path = some_path(edit rng)
+// Half of these are around a part's end, or the first generation's limit.
+fn some_position(edit rng: Rng) -> Size {
+  if rng.below(2) == 0 { return some_size(edit rng) }
+  ([1, 4, 4, 5][rng.below(4)] << 30) - [0, 1, 2, 3, 5000][rng.below(5)]
+}
+
+fn some_action(model: Model, edit rng: Rng) -> Action {
+  path = some_path(model, edit rng)
   seed = rng.below(256)
   data = picture(seed, some_size(edit rng))
-  match rng.below(10) {
+  match rng.below(14) {
     0 => :make_directory(path)
     1..=3 => :write(path, data)
-    4 => :write_at(path, some_size(edit rng), data)
-    5 => :resize(path, some_size(edit rng))
-    6 => :set_field(path, u16(0x4000 + seed % 2), picture(seed, rng.below(380)))
-    7 => :rename(path, some_path(edit rng))
+    4 | 5 => :write_at(path, some_position(edit rng), data)
+    6 | 7 => :resize(path, some_position(edit rng))
+    8 | 9 => :set_field(path, u16(0x4000 + seed % 2), picture(seed, rng.below(380)))
+    10 => :set_field(path, u16(0x4000 + seed % 2), none)
+    11 => :rename(path, some_path(model, edit rng))
     else => :remove(path)
   }
 }
@@ -130,27 +165,55 @@ fn expect_same_answers(volume: Volume, model: Model, path: Str) {
     children = model.items.keys().filter(other => other != "" and parent_of(other) == path)
     expect names_in(volume, path).map(name => "{path}/{name}") == children.sorted()
   } else {
-    expect volume.read(path) == item.contents
+    expect_same_bytes(volume, path, item.contents)
   }
+
+  expect volume.field(path, 0x4000)
+    == item.foreign_fields.first_where(field => field.0 == 0x4000)?.1
+}
+
+fn expect_same_bytes(volume: Volume, path: Str, expected: Contents) {
+  if expected.size > max_narrow_size and volume.generation is :first {
+    expect volume.stat(path) == :oversized_file
+    return
+  }
+
+  expect volume.stat(path) == :file(expected.size)
+  if expected.size < (1 << 20) { expect volume.read(path) == expected.read(0, expected.size) }
+  for number, _ in expected.blocks {
+    offset = max(number * 4096 - 1, 0)
+    expect volume.read_at(path, offset, 4098) == expected.read(offset, 4098)
+  }
+}
+
+// The tags are next to those that the drivers know, or at the ends of their ranges.
+fn add_future_field(edit model: Model, edit rng: Rng) {
+  path = copy rng.choice(model.items.keys()) else panic("there's always the root")
+  tag = [u16(0x0000), 0x0003, 0x3fff, 0x8000, 0x8002, 0xffff][rng.below(6)]
+  if model.item(path).foreign_fields.any(field => field.0 == tag) { return }
+
+  future.add_field(path, tag, picture(tag, rng.below(20)))
+  added = audit().get(path)?.foreign_fields.last() else panic("it was just added")
+  model.item(path).foreign_fields.push(added)
 }
 
 fn change_features(edit model: Model, edit rng: Rng) {
   laptop = hytte.mount(:third)
-  match rng.below(5) {
-    0 => {
+  match rng.below(7) {
+    0..=2 => {
       laptop.enable(:wide_sizes)
       model.is_wide = true
     }
-    1 => {
+    3 => {
       laptop.enable(:inline_data)
       model.is_inline = true
     }
-    2 => {
+    4 => {
       expect laptop.downgrade(:second) == []
       model.is_inline = false
     }
     else => {
-      expect laptop.downgrade(:first) == []
+      model.split_wide_files(laptop.downgrade(:first))
       (model.is_wide, model.is_inline) = (false, false)
     }
   }
@@ -159,6 +222,7 @@ fn change_features(edit model: Model, edit rng: Rng) {
 test "three generations that share a card agree with a plain map" (seed: u32) {
   set_time_limit(120s)
   hytte.format(:second, [:directory_indexes])
+  future.set_flags(Flags { optional: 0x8000_0003 })
   volumes = Generation.all.map(generation => hytte.mount(generation))
   var rng = random.new(seed), model = Model { items: audit() }
 
@@ -171,8 +235,9 @@ test "three generations that share a card agree with a plain map" (seed: u32) {
 
   for step in 1..=200 {
     if rng.below(8) == 0 { change_features(edit model, edit rng) }
+    if rng.below(12) == 0 { add_future_field(edit model, edit rng) }
 
-    action = some_action(edit rng)
+    action = some_action(model, edit rng)
     writer = volumes[rng.below(3)]
     if model.may_write(writer.generation) {
       expect is_accepted(writer, action) == model.apply(action)
@@ -184,7 +249,7 @@ test "three generations that share a card agree with a plain map" (seed: u32) {
     reader = volumes[rng.below(3)]
     Card.reset_counts()
     if model.may_read(reader.generation) {
-      expect_same_answers(reader, model, some_path(edit rng))
+      expect_same_answers(reader, model, some_path(model, edit rng))
     } else {
       expect reader.list("") fails :refused
     }
@@ -192,4 +257,8 @@ test "three generations that share a card agree with a plain map" (seed: u32) {
     expect model.may_write(reader.generation) or Card.blocks_written == 0
     if step % 20 == 0 { expect audit() == model.items }
   }
+
+  model.split_wide_files(volumes[2].downgrade(:first))
+  expect audit() == model.items
+  expect View.open(:first).header.flags == Flags { optional: 0x8000_0003 }
 }

@@ -2,6 +2,7 @@ import hytte { Access, Feature, Generation }
 import random
 import hytte/device { Card }
 import ./audit { Item, audit }
+import ./contents { Contents }
 import ./helpers { fresh, make_album, photo, picture }
 import ./test_card { TestCard }
 
@@ -87,6 +88,6 @@ test "a run of failures and power cuts never loses a write that had finished" (s
     if rng.below(2) == 0 { card.pull_out(edit rng) }
 
     contents = state_of(edit card).items.get("/log")?.contents
-    expect possible.any(candidate => contents == picture(candidate, 9000))
+    expect possible.any(candidate => contents == Contents.of(picture(candidate, 9000)))
   }
 }

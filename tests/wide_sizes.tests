@@ -1,6 +1,7 @@
 import hytte { Entry }
 import hytte/device { Card, MemoryCard }
 import ./audit { audit }
+import ./contents { Contents }
 import ./future
 import ./helpers { fresh, picture }
 
@@ -19,7 +20,7 @@ test "a file can grow to 256 TiB, and shrink again" {
   expect audit().size == 2
 
   laptop.resize("film", 4)
-  expect audit().get("/film")?.contents == copy "star".bytes
+  expect audit().get("/film")?.contents == Contents.of("star")
 }
 
 test "a file stays narrow until the feature is turned on" {
