@@ -36,3 +36,8 @@ pub fn write(first_block: Size, data: [u8]) {
 pub fn flush() {
   if Card.flush() is not :done { fail Error.card_failed }
 }
+
+// A flush has succeeded since each write so far.
+pub spec fn is_flushed() -> Bool {
+  after Card.write(_, _) returned _ { Card.flush returned :done }
+}

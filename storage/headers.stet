@@ -72,6 +72,8 @@ pub fn read(generation: Generation) -> Found {
 // Has to come before a change, which may overwrite blocks that the lagging copy leads to.
 pub fn Found.mend(self) {
   claim before Card.write(_, block) { is_header(block) and holds(block, @header) }
+  claim before Card.write(number, _) { number == @lagging_copy and Card.flush returned :done }
+  claim if succeeds { blocks.is_flushed() }
 
   block = @lagging_copy else return
   blocks.flush()  // If the last flush failed, the good copy may only be in the card's cache.
@@ -82,6 +84,8 @@ pub fn Found.mend(self) {
 // One copy is safely on the card before the other is touched, so a power cut tears one at most.
 pub fn write(header: Header) {
   claim before Card.write(_, block) { is_header(block) and holds(block, header) }
+  claim before Card.write(_, _) { blocks.is_flushed() }
+  claim if succeeds { blocks.is_flushed() }
   claim if succeeds {
     Card.write(0, _) returned :done and Card.write(1, _) returned :done
   }

@@ -33,6 +33,18 @@ test "a freed block is reused at once only if the card doesn't need it" {
   expect space.allocate(2) == Run { first: 5, count: 1 }
 }
 
+test "a run stops short of a freed block that the card still needs" {
+  var header = blank(16), space = Space.new(header)
+  _ = space.allocate(99)
+  for block in [u32(5), 9] { space.free(block) }
+  space.save(edit header)
+
+  space = Space.new(header)
+  space.free(6)
+  expect space.allocate(2) == Run { first: 5, count: 1 }
+  expect space.allocate(2) == Run { first: 9, count: 1 }
+}
+
 test "saving leaves the old header's bitmap as it was" {
   var header = blank(16), space = Space.new(header)
   _ = space.allocate(1)

@@ -32,6 +32,18 @@ test "a change with more blocks than are held in memory loses none" {
   for i, pointer in pointers { expect view.read_block(pointer) == filled(u8.wrap(i)) }
 }
 
+test "a held block that's freed isn't written over its next owner" with Card = MemoryCard.new(16) {
+  headers.format(Flags {})
+  var tx = Transaction.begin(:first)
+  held = tx.add_block(filled(1))
+  tx.free_block(held)
+  pointers = tx.add_blocks(List.filled(12 * block_size, u8(2)))
+  tx.commit()
+
+  var view = View.open(:first)
+  for pointer in pointers { expect view.read_block(pointer) == filled(2) }
+}
+
 test "an abandoned change takes no space" {
   headers.format(Flags {})
   var tx = Transaction.begin(:first)
