@@ -55,7 +55,7 @@ pub fn resize(edit tx: Transaction, edit record: Record, new_size: Size) {
 // Gives the file its new size, with `data` at `offset`, and keeps it wherever that size belongs.
 fn rewrite(edit tx: Transaction, edit record: Record, new_size: Int, offset: Size, data: [u8]) {
   claim keeps_unknown_fields(old tx.view.generation, old record, record)
-  claim if succeeds { shows_changes(old record, record) }
+  claim if succeeds { record.revision > old record.revision }
   claim before Card.write(_, _) { keeps_its_header() }
 
   size = size_of(tx.view, record) else fail Error.too_large

@@ -41,3 +41,13 @@ test "a table of several blocks leads to each name, and to no others" {
   for n in 0..1000 { expect index.blocks_for(edit tx.view, "IMG_{n}") == [n / 10] }
   expect index.blocks_for(edit tx.view, "IMG_1000") == []
 }
+
+test "a field for any other revision, or of any other size, is stale" {
+  var tx = begin(), directory = Record { kind: :directory, name: "jul", revision: 7 }
+  index = build(edit tx, [])
+  for field in [index.field_for(6), index.field_for(8), index.field_for(7) + [0]] {
+    expect directory.fields.set(index_tag, field) and status_of(directory) is :stale(_)
+  }
+
+  expect directory.fields.set(index_tag, index.field_for(7)) and status_of(directory) is :current(_)
+}

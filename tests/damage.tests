@@ -2,7 +2,10 @@ import crc
 import hytte { Feature, Generation, Volume }
 import random { Rng }
 import hytte/device { Card }
+import ../driver/paths
+import ../layout/records { Record }
 import ../storage/blocks { seal_at }
+import ../storage/transactions { Transaction }
 import ./future
 import ./helpers { fresh, make_album, photo, picture }
 import ./test_card { TestCard }
@@ -43,6 +46,21 @@ test "a block that decays never gives a wrong answer" {
       expect is_right
     }
   }
+}
+
+test "a name that could lead elsewhere isn't listed" with Card = TestCard { size: 40 } {
+  volume = fresh(:first)
+  var tx = Transaction.begin(:first)
+  paths.attach(edit tx, [each("..", "../x", "")], Record { kind: :file, name: "" })
+  tx.commit()
+  expect volume.list("") fails :damaged("a name isn't valid")
+}
+
+test "inline data of the wrong size isn't read" with Card = TestCard { size: 40 } {
+  laptop = fresh(:third, [:inline_data])
+  laptop.write("note", "god jul")
+  future.add_field("note", 0x0002, each("god", "god jul!"))
+  expect laptop.read("note") fails :damaged("inline data has the wrong size")
 }
 
 // Changes a byte as a faulty driver might, so that every checksum still holds.

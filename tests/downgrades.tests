@@ -62,6 +62,22 @@ test "a wide file is split into parts that hold all of its bytes" {
   }
 }
 
+test "a file of over a thousand parts keeps its bytes, under the longest of names" {
+  camera = fresh(:second, [:wide_sizes])
+  film = "x".repeat(255)
+  camera.write(film, "")
+  marked = [0, 511, 512, 513, 1024]
+  for n in marked { camera.write_at(film, n << 30, n.zero_pad(4)) }
+
+  parts = List.filled_by(1025, n => "/{"x".repeat(250)}.{(n + 1).zero_pad(4)}")
+  expect camera.downgrade(:first) == [Split { path: "/{film}", parts }]
+  for n in marked {
+    expect hytte.mount(:first).read_at(parts[n], 0, 4) == n.zero_pad(4).bytes
+  }
+
+  expect audit().size == 1026
+}
+
 test "a part never takes a name that's in use, or one that's too long" {
   camera = fresh(:second, [:wide_sizes])
   stem = "ø".repeat(126)

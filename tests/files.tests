@@ -35,6 +35,7 @@ test "each call needs the right kind of thing" {
   expect volume.write("f/g", "x") fails :not_a_directory
   expect volume.write_at("g", 0, "x") fails :missing
   expect volume.read("f", max_bytes: 2) fails :over_max_bytes
+  expect volume.read("f", max_bytes: 3) == "abc".bytes
 }
 
 test "the first generation's files stop just short of 4 GiB" {

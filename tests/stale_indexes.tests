@@ -1,4 +1,4 @@
-import hytte { Generation }
+import hytte { Generation, Volume }
 import hytte/device { Card }
 import ../driver/indexes
 import ../driver/paths
@@ -28,6 +28,42 @@ test "an index isn't trusted once the frame has changed the directory" {
   expect audit().size == 42
 }
 
+type Change = create | make_directory | remove | move_in | move_out | grow_record
+
+fn make(frame: Volume, change: Change, album: Str) {
+  match change {
+    :create => frame.write("{album}/new", "")
+    :make_directory => frame.make_directory("{album}/new")
+    :remove => frame.remove(photo(album, 0))
+    :move_in => frame.rename("other/note", "{album}/new")
+    :move_out => frame.rename(photo(album, 0), "other/new")
+    :grow_record => frame.set_field(photo(album, 0), 0x4000, picture(1, 700))  // To another block.
+  }
+}
+
+test "each of the frame's changes leaves the index stale, in the root too" {
+  laptop = fresh(:third, [:directory_indexes])
+  for path in ["jul", "other"] { laptop.make_directory(path) }
+  laptop.write("other/note", "")
+  album = each("", "jul")
+  for number in 0..30 { laptop.write(photo(album, number), "") }
+
+  reader = hytte.mount(:third, read_only: true)
+  expect reader.index_state(album) == :current
+  make(hytte.mount(:first), each(Change.all), album)
+  expect reader.index_state(album) == :stale
+}
+
+test "a stale index stays so when its directory is moved or captioned" {
+  make_album(fresh(:third, [:directory_indexes]), "jul", 30)
+  hytte.mount(:first).remove(photo("jul", 0))
+
+  volume = hytte.mount(each(Generation.all))
+  volume.rename("jul", "romjul")
+  volume.set_field("romjul", 0x4000, "2026")
+  expect hytte.mount(:third).index_state("romjul") == :stale
+}
+
 test "a stale index doesn't let a name be made twice" {
   laptop = fresh(:third, [:directory_indexes])
   make_album(laptop, "jul", 40)
@@ -47,6 +83,18 @@ test "mounting reads two blocks, and only the index that's used is rebuilt" {
   _ = laptop.list("påske")
   _ = laptop.stat(photo("jul", each(3, 4)))
   expect laptop.index_state("jul") == :current and laptop.index_state("påske") == :stale
+}
+
+test "one lookup rebuilds every stale index on its path" {
+  laptop = fresh(:third, [:directory_indexes])
+  albums = ["jul", "jul/2026"]
+  for album in albums { make_album(laptop, album, 30) }
+  hytte.mount(:first).remove(photo("jul/2026", 3))
+
+  reader = hytte.mount(:third, read_only: true)
+  expect albums.all(album => reader.index_state(album) == :stale)
+  _ = laptop.stat("jul/2026/x")
+  expect albums.all(album => reader.index_state(album) == :current)
 }
 
 test "an index grows with its directory, keeps lookups short, and goes when it's not needed" {
@@ -107,16 +155,32 @@ test "a removal from a full card doesn't need room for an index" {
   expect audit().size == 32
 }
 
+fn index_block(album: Str) -> Int {
+  var view = View.open(:second)
+  record = paths.find(edit view, [album]).record else panic("it was just made")
+  :current(index) = indexes.status_of(record) else panic("it was just indexed")
+  index.tree.root.block
+}
+
 test "an index that has decayed is rebuilt" {
   camera = fresh(:second, [:directory_indexes])
   make_album(camera, "jul", 30)
-  var view = View.open(:second)
-  album = paths.find(edit view, ["jul"]).record else panic("it was just made")
-  :current(index) = indexes.status_of(album) else panic("it was just indexed")
-  Card.flip_a_bit(index.tree.root.block)
+  Card.flip_a_bit(index_block("jul"))
 
   expect camera.stat(photo("jul", 7)) == :file(0)
   expect audit().size == 32
+}
+
+// With this many names, the index's first block holds pointers, so its others can't be freed.
+test "an index that's too decayed to rebuild stops neither a lookup nor a change" {
+  camera = fresh(:second, [:directory_indexes])
+  make_album(camera, "jul", 400)
+  Card.flip_a_bit(index_block("jul"))
+
+  expect camera.stat(photo("jul", 7)) == :file(0)
+  camera.remove(photo("jul", 7))
+  expect camera.stat(photo("jul", 7)) is none and camera.list("jul").size == 399
+  expect camera.index_state("jul") == :stale
 }
 
 test "an index never pushes out a field from the future" {
