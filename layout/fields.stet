@@ -161,7 +161,6 @@ pub proof fn encoding_is_unambiguous(a: [Field], b: [Field]) {
   encoding_from_front(b)
   if a.size > 0 and b.size > 0 {
     prove a[0].tag == b[0].tag and a[0].value.size == b[0].value.size
-    prove a[0].value == b[0].value
     encoding_is_unambiguous(a[1..], b[1..])
   }
 }
