@@ -7,8 +7,8 @@
 
 ## Rules that must always hold
 1. A driver never writes to a card that has a feature it can't safely preserve, and never reads one that it would misread.
-2. The fields of a record that a driver doesn't know survive its edits, byte for byte.
-3. A newer driver never trusts an index after an older one has changed that directory.
+2. The fields of a record that a driver doesn't know survive its edits, byte for byte. So do the header's unknown flags and spare bytes.
+3. A newer driver never trusts an index after an older one has changed that directory. So every change raises the directory's revision, and nothing lowers it.
 4. Mounting is quick however full the card is, and a stale index is rebuilt only when it's used.
 5. After a downgrade the older driver can write to the card, and no byte of any file is lost.
 6. A file reads back as it was written, whichever drivers have had the card since.
