@@ -131,7 +131,7 @@ pub fn Transaction.commit(take self) {
     header.flags == @flags and header.spare == @view.header.spare and header.root == @root
   }
 
-  claim before headers.write(_) { blocks.is_flushed() }
+  claim before headers.write(_) { Card.flush returned :done and blocks.is_flushed() }
   claim if succeeds { headers.write returned _ }
   claim before Card.write(_, _) { keeps_its_header() }
 
