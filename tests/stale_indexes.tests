@@ -147,6 +147,17 @@ test "where an index can't be rebuilt, lookups still work and write nothing" {
   expect laptop.index_state("jul") == :absent and Card.blocks_written == 0
 }
 
+// With this many names, the index has more than one block of cells.
+test "a lookup on a full card doesn't write an index that it can't keep" {
+  frame = fresh(:first, [:directory_indexes])
+  make_album(frame, "jul", 300)
+  fill_card(frame)
+
+  Card.reset_counts()
+  expect hytte.mount(:third).stat(photo("jul", 7)) == :file(0)
+  expect Card.blocks_written == 0
+}
+
 test "a removal from a full card doesn't need room for an index" {
   frame = fresh(:first, [:directory_indexes])
   make_album(frame, "jul", 30)
@@ -181,6 +192,17 @@ test "an index that's too decayed to rebuild stops neither a lookup nor a change
   camera.remove(photo("jul", 7))
   expect camera.stat(photo("jul", 7)) is none and camera.list("jul").size == 399
   expect camera.index_state("jul") == :stale
+}
+
+test "a lookup below such an index doesn't write one that it can't keep" {
+  camera = fresh(:second, [:directory_indexes])
+  for album in ["jul", "jul/2026"] { make_album(camera, album, 400) }
+  Card.flip_a_bit(index_block("jul"))
+  camera.write("jul/2026/new", "")
+
+  Card.reset_counts()
+  expect camera.stat("jul/2026/new") == :file(0)
+  expect Card.blocks_written == 0
 }
 
 test "an index never pushes out a field from the future" {
