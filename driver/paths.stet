@@ -8,6 +8,7 @@ import ../storage/trees
 import ../storage/views { View }
 import ./directories { Directory }
 import ./trails { Trail }
+import ../device { Card }
 
 // Every path starts at the root, so slashes at its ends make no difference.
 pub fn parse(path: Str) -> List<Str> {
@@ -34,6 +35,9 @@ pub fn find(edit view: View, names: [Str]) -> Lookup {
 pub fn reindex(edit tx: Transaction, names: [Str]) {
   proved require not tx.is_root_out
   claim if succeeds { not tx.is_root_out }
+
+  // Every lookup tries this again until it's committed, so a try that fails mustn't wear the card.
+  claim Card.write never called
 
   (parent, name) = split_last(names)
   var trail = Trail.open(edit tx, parent)

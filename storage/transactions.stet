@@ -133,6 +133,7 @@ pub fn Transaction.commit(take self) {
 
   claim before headers.write(_) { Card.flush returned :done and blocks.is_flushed() }
   claim if succeeds { headers.write returned _ }
+  claim if fails :full or fails :damaged(_) { Card.write never called }
   claim before Card.write(_, _) { keeps_its_header() }
 
   // A removal copies each directory block once at most, so this much room is enough for any.
