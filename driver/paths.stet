@@ -39,6 +39,7 @@ pub fn reindex(edit tx: Transaction, names: [Str]) {
   // Every lookup tries this again until it's committed, so a try that fails mustn't wear the card.
   claim Card.write never called
 
+  tx.hold_every_block()
   (parent, name) = split_last(names)
   var trail = Trail.open(edit tx, parent)
   _ = trail.directory.find(edit tx.view, name)

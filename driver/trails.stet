@@ -29,6 +29,7 @@ pub fn Trail.open(edit tx: Transaction, names: [Str]) -> Trail {
 pub fn Trail.save(take self, edit tx: Transaction) {
   proved require @starts_at(tx.root)
   claim before Card.write(_, _) { keeps_its_header() }
+  claim if old tx.holds_every_block { Card.write never called }
 
   // What's closed is the directory as it was edited, and then each parent once it has its child.
   claim before Directory.close(directory, _) {

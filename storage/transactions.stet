@@ -21,6 +21,7 @@ pub unique type Transaction {
   pub directory_blocks: Int,
   pub readonly is_root_out: ProofOnly<Bool> = proof_only(false),
   pub readonly caller_tag: ProofOnly<ApplicationTag?> = proof_only(none),
+  pub readonly holds_every_block: Bool = false,
   space: Space,
 }
 
@@ -88,11 +89,17 @@ pub fn Transaction.ensure_room(self, block_count: Int) {
   if block_count > @space.available { fail Error.full }
 }
 
+// From here on nothing is written before the commit, however much memory that takes.
+pub fn Transaction.hold_every_block(edit self) { @holds_every_block = true }
+
 // Holds the block in memory for now, since one change often replaces the same block many times.
 pub fn Transaction.add_block(edit self, take bytes: List<u8>) -> Pointer {
   require bytes.size == block_size
 
-  if @view.unwritten.size >= max_unwritten_blocks { @write_held_blocks() }
+  if @view.unwritten.size >= max_unwritten_blocks and not @holds_every_block {
+    @write_held_blocks()
+  }
+
   pointer = Pointer { block: u32(@space.allocate(1).first), checksum: blocks.checksum(bytes) }
   @view.unwritten[pointer.block] = bytes
   pointer
@@ -101,6 +108,10 @@ pub fn Transaction.add_block(edit self, take bytes: List<u8>) -> Pointer {
 // Writes whole blocks straight from the caller's memory, with one request for each free run.
 pub fn Transaction.add_blocks(edit self, data: [u8]) -> List<Pointer> {
   require data.size % block_size == 0
+
+  if @holds_every_block {
+    return data.chunks(block_size).map(block => @add_block(block))
+  }
 
   var pointers = List<Pointer>(), rest = data
   while not rest.is_empty() {

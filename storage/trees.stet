@@ -1,6 +1,6 @@
 // A run of bytes that's kept in a tree of blocks. A change copies the blocks that it touches.
 
-import ../device { block_size }
+import ../device { Card, block_size }
 import ../failure { Error }
 import ../layout/pointer { Height, Pointer, Tree, hole, max_height, pointer_size }
 import ./blocks
@@ -93,6 +93,8 @@ fn raise(edit tx: Transaction, edit tree: Tree) {
 
 // Returns the tree's new root.
 fn write_within(edit tx: Transaction, tree: Tree, offset: Int, data: [u8]) -> Pointer {
+  claim if old tx.holds_every_block { Card.write never called }
+
   if tree.height == 0 and data.size == block_size { return replace_block(edit tx, tree.root, data) }
 
   var block = tx.view.read_block(tree.root)
@@ -144,6 +146,8 @@ pub fn truncate(edit tx: Transaction, edit tree: Tree, size: Size) {
 
 // Returns the root of a tree of the same height that has only the first `size` bytes.
 fn cut(edit tx: Transaction, tree: Tree, size: Int) -> Pointer {
+  claim if old tx.holds_every_block { Card.write never called }
+
   if tree.root.is_hole() or size == reach(tree.height) { return tree.root }
 
   var block = tx.view.read_block(tree.root)
