@@ -5,9 +5,10 @@ import hytte/device { Card }
 import ../driver/paths
 import ../layout/records { Record }
 import ../storage/blocks { seal_at }
+import ../storage/headers { Header }
 import ../storage/transactions { Transaction }
 import ./future
-import ./helpers { fresh, make_album, photo, picture }
+import ./helpers { fresh, make_album, names_in, photo, picture }
 import ./test_card { TestCard }
 
 // It's small, so that most of its blocks are in use.
@@ -63,6 +64,39 @@ test "inline data of the wrong size isn't read" with Card = TestCard { size: 40 
   expect laptop.read("note") fails :damaged("inline data has the wrong size")
 }
 
+// Has the bitmap show a block as free, and hand it out next. The card has to have just one page.
+fn offer_as_free(block: Int) {
+  header = headers.read(:third).header
+  page = 2 + Int(header.page_sides[0])
+  bit = block - 4
+  var bits = blocks.read(page, 1)
+  bits[bit / 8] &= ~(u8(1) << (bit % 8))
+  blocks.seal(edit bits)
+  blocks.write(page, bits)
+  headers.write(Header { ..header, search_from: u32(bit) })
+}
+
+test "a file's new bytes aren't taken for its directory's" with Card = TestCard { size: 40 } {
+  frame = fresh(:first)
+  for name in ["a", "b"] { frame.write(name, "") }
+  offer_as_free(headers.read(:first).header.root.tree.root.block)
+
+  expect frame.write(each("c", "b"), [1]) fails :damaged(_)
+  expect names_in(frame, "") == ["a", "b"]
+}
+
+test "bytes with a directory's own checksum don't cause a panic" with Card = TestCard { size: 40 } {
+  frame = fresh(:first)
+  for name in ["a", "b"] { frame.write(name, "") }
+  pointer = headers.read(:first).header.root.tree.root
+  offer_as_free(pointer.block)
+
+  var data = blocks.zeros(1)
+  data[0] = each(1, 200)
+  force_checksum(edit data, pointer.checksum)
+  expect frame.write("b", data) fails :damaged(_)
+}
+
 // Changes a byte as a faulty driver might, so that every checksum still holds.
 fn forge(edit card: TestCard, edit rng: Rng) {
   block = if rng.below(4) == 0 { 0 } else { rng.below(card.size) }
@@ -71,7 +105,11 @@ fn forge(edit card: TestCard, edit rng: Rng) {
   bytes[rng.below(200)] = [u8(0), 1, 0xff, u8(rng.below(40)), u8(rng.below(256))][rng.below(5)]
   if block < 4 { return blocks.seal(edit bytes) }
 
-  // Running the CRC backward finds the last four bytes that lead to the old checksum.
+  force_checksum(edit bytes, checksum)
+}
+
+// Running the CRC backward finds the last four bytes that lead to any checksum.
+fn force_checksum(edit bytes: [u8], checksum: u32) {
   var register = ~checksum
   for _ in 0..32 {
     register = if (register >> 31) == 1 {
