@@ -206,6 +206,7 @@ pub fn Directory.replace(edit self, edit tx: Transaction, slot: Slot, record: Re
     (Directory.remove(_, _, slot) returned _ and Directory.add(_, _, record) returned _)
       or (last Directory.read_block(_, _, slot.block) returned held
         and last Directory.write_block(_, _, slot.block, written) returned _
+        and slot.is_in(held)
         and written == slot.spliced(held, record.encoding()))
   }
 
@@ -224,6 +225,7 @@ pub fn Directory.remove(edit self, edit tx: Transaction, slot: Slot) {
     any Directory.read_block(_, _, block) returned held {
       rest = slot.spliced(held, [])
       block == slot.block
+        and slot.is_in(held)
         and if block == old @block_count - 1 {
           Directory.write_last_block(_, _, rest) returned _
         } else {

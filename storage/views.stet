@@ -18,6 +18,7 @@ pub type View {
   internal unwritten: Map<u32, List<u8>> = Map(),  // A transaction's new blocks.
 }
   claim if @generation is :first { not @uses_indexes }
+  claim every pointer, block in @cache { blocks.checksum(block) == pointer.checksum }
 
 pub fn View.new(generation: Generation, take header: Header) -> View {
   uses_indexes = generation.knows(:directory_indexes) and header.flags.has(:directory_indexes)
@@ -37,6 +38,8 @@ pub fn View.supports(self, feature: Feature) -> Bool {
 pub fn View.ignore_indexes(edit self) { @uses_indexes = false }
 
 pub fn View.read_block(edit self, pointer: Pointer) -> List<u8> {
+  claim if succeeds and not pointer.is_hole() { blocks.checksum(result) == pointer.checksum }
+
   if pointer.is_hole() { return blocks.zeros(1) }
   if (@unwritten.get(pointer.block) else @cache.get(pointer)) is some(block) { return block }
 
