@@ -210,7 +210,7 @@ pub fn Directory.replace(edit self, edit tx: Transaction, slot: Slot, record: Re
         and written == slot.spliced(held, record.encoding()))
   }
 
-  before = @read_block(edit tx.view, slot.block)
+  before = @block_with(edit tx.view, slot)
   after = concat([before[..slot.from], record.encode(), before[slot.to..]])
   if after.size <= room_in_block { return @write_block(edit tx, slot.block, after) }
 
@@ -234,7 +234,7 @@ pub fn Directory.remove(edit self, edit tx: Transaction, slot: Slot) {
     }
   }
 
-  var packed = @read_block(edit tx.view, slot.block)
+  var packed = @block_with(edit tx.view, slot)
   packed.remove_range(slot.from, slot.to)
   @index.note_removed(edit tx, slot.record.name, slot.block)
   if slot.block == @block_count - 1 {
@@ -242,6 +242,16 @@ pub fn Directory.remove(edit self, edit tx: Transaction, slot: Slot) {
   } else {
     @top_up(edit tx, slot.block, packed)
   }
+}
+
+// The block's checksum doesn't show that the slot is still in it, since that can be forged.
+fn Directory.block_with(self, edit view: View, slot: Slot) -> List<u8> {
+  packed = @read_block(edit view, slot.block)
+  if packed.slice(slot.from, slot.to) != slot.record.encode() {
+    fail Error.damaged("a directory's block has two owners")
+  }
+
+  packed
 }
 
 // Writes a block with these records, and as many of the last block's as fit after them.

@@ -41,7 +41,13 @@ pub fn View.read_block(edit self, pointer: Pointer) -> List<u8> {
   claim if succeeds and not pointer.is_hole() { blocks.checksum(result) == pointer.checksum }
 
   if pointer.is_hole() { return blocks.zeros(1) }
-  if (@unwritten.get(pointer.block) else @cache.get(pointer)) is some(block) { return block }
+
+  if @unwritten.get(pointer.block) is some(block) {
+    verify(pointer, block)  // If the bitmap is wrong, an older pointer may lead here too.
+    return block
+  }
+
+  if @cache.get(pointer) is some(block) { return block }
 
   block = blocks.read(pointer.block, 1)
   verify(pointer, block)
