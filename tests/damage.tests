@@ -3,6 +3,7 @@ import hytte { Feature, Generation, Volume }
 import random { Rng }
 import hytte/device { Card }
 import ../driver/paths
+import ../layout/pointer { Tree }
 import ../layout/records { Record }
 import ../storage/blocks { seal_at }
 import ../storage/headers { Header }
@@ -62,6 +63,33 @@ test "inline data of the wrong size isn't read" with Card = TestCard { size: 40 
   laptop.write("note", "god jul")
   future.add_field("note", 0x0002, each("god", "god jul!"))
   expect laptop.read("note") fails :damaged("inline data has the wrong size")
+}
+
+// Each level points 512 times at one block, so four blocks make a table of 2^27 full cells.
+test "a forged index can't make a lookup endless" with Card = TestCard { size: 40 } {
+  camera = fresh(:second, [:directory_indexes])
+  camera.write("note", "")
+
+  var tx = Transaction.begin(:first)
+  var root = tx.add_block(List.filled(4096, u8(1)))
+  for _ in 0..3 {
+    var node = blocks.zeros(1)
+    for slot in 0..512 { root.store(edit node, slot * 8) }
+    root = tx.add_block(node)
+  }
+
+  count_and_bits: List<u8> = [0xff, 0xff, 0xff, 0xff, 27]
+  field = concat([Tree { root, height: 3 }.encode(), tx.root.revision.le_bytes(), count_and_bits])
+  paths.edit_record(
+    edit tx,
+    [],
+    false,
+    (edit _, edit record) => _ = record.fields.set(0x8001, field),
+  )
+  tx.commit()
+
+  expect camera.index_state("") == :stale
+  expect camera.stat("note") == :file(0)
 }
 
 // Has the bitmap show a block as free, and hand it out next. The card has to have just one page.
