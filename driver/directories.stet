@@ -46,6 +46,11 @@ spec fn Slot.spliced(self, packed: [u8], replacement: [u8]) -> [u8] {
 pub fn Directory.open(view: View, record: Record) -> Directory {
   claim if succeeds and result.index is :current(_) { made_for(record) == some(record.revision) }
 
+  // The count limits a search, so a forged index costs no more than a card full of real names.
+  claim if succeeds and result.index is :current(index) {
+    index.count * 26 <= view.header.block_count * 4096
+  }
+
   if record.kind is not :directory { fail Error.not_a_directory }
   if record.size > view.header.block_count { fail Error.damaged("a directory is too large") }
 

@@ -21,7 +21,7 @@ pub const field_size = bits_at + 1
 // The table has 2^bits cells.
 type Bits = Int where min_bits <= it <= 32
 
-pub type Index { pub readonly tree: Tree, bits: Bits, count: u32 }
+pub type Index { pub readonly tree: Tree, bits: Bits, pub readonly count: u32 }
 
 // A stale index can't be searched. All that's left of it is the blocks to free.
 pub type Status = absent | stale(Tree) | current(Index)
