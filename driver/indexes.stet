@@ -1,6 +1,7 @@
 // A directory's index: a hash table on the card that says which block each name is in.
 
 import xxh
+import ../device { block_size }
 import ../failure { Error }
 import ../layout/fields { ApplicationTag, index_tag }
 import ../layout/pointer { Tree, tree_size }
@@ -11,6 +12,7 @@ import ../storage/views { View }
 
 const cell_size = 8
 const min_bits = 9  // One block of cells.
+const max_names_per_block = block_size / records.min_length
 
 // The index's field begins with its tree.
 const revision_at = tree_size
@@ -37,7 +39,10 @@ pub fn status_of(directory: Record) -> Status {
   }
 
   bits = Bits.of(field[bits_at]) else return :stale(tree)
-  :current(Index { tree, bits, count: field.load_le32(count_at) })
+  count = field.load_le32(count_at)
+  if count > Int(directory.size) * max_names_per_block { return :stale(tree) }
+
+  :current(Index { tree, bits, count })
 }
 
 // The revision that a directory's index describes.

@@ -51,3 +51,11 @@ test "a field for any other revision, or of any other size, is stale" {
 
   expect directory.fields.set(index_tag, index.field_for(7)) and status_of(directory) is :current(_)
 }
+
+test "an index is stale if it counts more names than its directory could hold" {
+  var tx = begin(), directory = Record { kind: :directory, name: "jul", size: 2 }
+  count = each(314, 315)  // A block holds 157 of the shortest records.
+  index = build(edit tx, List.filled_by(count, n => Lead.to("{n}", n % 2)))
+  expect directory.fields.set(index_tag, index.field_for(0))
+  expect (status_of(directory) is :stale(_)) == (count == 315)
+}

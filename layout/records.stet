@@ -14,6 +14,9 @@ const revision_at = 8
 const tree_at = 16
 const name_at = 25
 
+// Of a record in a directory, which has to have a name.
+pub const min_length = name_at + 1
+
 pub table Kind | code: u8 {
   file         | 1
   directory    | 2
