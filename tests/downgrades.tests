@@ -1,4 +1,5 @@
 import hytte { Feature, Split }
+import tasks
 import hytte/device { Card, MemoryCard }
 import ../driver/paths
 import ../driver/trails { Trail }
@@ -104,6 +105,25 @@ test "a downgrade that doesn't fit changes nothing" {
   before = audit()
   expect laptop.downgrade(:first) fails :full
   expect audit() == before and hytte.access(:first) == :refused
+}
+
+// Downgrades a card of 256 KiB that has files of these sizes, all holes, in 16 MiB of memory.
+fn count_parts(sizes: [Size], name_size: Size) -> Int {
+  tasks.isolated(limits: tasks.Limits { memory: 16 << 20 }, () => {
+    with Card = MemoryCard.new(64) {
+      camera = fresh(:second, [:wide_sizes])
+      for number, size in sizes {
+        camera.write(number.zero_pad(name_size), "")
+        camera.resize(number.zero_pad(name_size), size)
+      }
+
+      camera.downgrade(:first).sum(split => split.parts.size)
+    }
+  })
+}
+
+test "a split that can't fit is refused before it fills the memory" {
+  expect count_parts([1 << 48], 240) fails hytte.Error.full
 }
 
 test "a downgrade stops at a directory that's in two places" {
