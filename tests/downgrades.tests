@@ -1,4 +1,5 @@
 import hytte { Feature, Split }
+import random
 import tasks
 import hytte/device { Card, MemoryCard }
 import ../driver/paths
@@ -124,6 +125,21 @@ fn count_parts(sizes: [Size], name_size: Size) -> Int {
 
 test "a split that can't fit is refused before it fills the memory" {
   expect count_parts([1 << 48], 240) fails hytte.Error.full
+}
+
+test "a split's memory depends on the card, and not on the sizes of its files" (seed: u32) {
+  var rng = random.new(seed)
+  size = 1 << (32 + rng.below(17))
+  sizes = List.filled(1 << rng.below(8), Size(size))
+  name_size = 3 + rng.below(253)
+
+  part_count = sizes.size * (size >> 30)
+  made = count_parts(sizes, name_size) catch hytte.Error(problem) {
+    expect problem is :full and part_count * (32 + name_size) > 80_000
+    return
+  }
+
+  expect made == part_count
 }
 
 test "a downgrade stops at a directory that's in two places" {
