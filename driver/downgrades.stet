@@ -1,10 +1,11 @@
 // Rewriting a volume so that an older generation can write to it.
 
-import ../device { Card }
+import ../device { Card, block_size }
 import ../failure { Error }
 import ../layout/features { Feature, Generation, can_preserve }
 import ../layout/records { Record, keeps_unknown_fields, max_name_size }
 import ../storage/transactions { Transaction, keeps_its_header }
+import ../storage/trees
 import ../storage/views { View }
 import ./directories
 import ./files
@@ -67,7 +68,7 @@ fn rewrite_directory(
       and every child in children { is_carried_into(all, child, old tx.view.generation) }
   }
 
-  var rewritten = List<Record>(), splits = List<Split>()
+  var rewritten = List<Record>(), splits = List<Split>(), room_needed = 0
   var taken = Set.of(children.map(child => copy child.name))
   for done, child in children {
     invariant every earlier in children[..done] {
@@ -82,6 +83,10 @@ fn rewrite_directory(
         rewritten.push(record)
       }
       some(:wide_sizes) => {
+        // A file that's all holes can have more parts than would fit in memory, let alone the card.
+        room_needed += least_room_for_parts(tx.view, child)
+        tx.ensure_room(room_needed / block_size)
+
         parts = files.split(edit tx, child)
         names = part_names(child.name, parts.size, taken)
         taken.extend(names)
@@ -107,6 +112,12 @@ spec fn is_carried_into(all: [Record], child: Record, generation: Generation) ->
         and keeps_unknown_fields(generation, child, record)
         and (record.name == child.name or child.size == 0xffff_ffff))
   }
+}
+
+// In bytes. A part's record is longer than the file's name, even if that has to be shortened.
+fn least_room_for_parts(view: View, file: Record) -> Int {
+  size = files.size_of(view, file) else fail Error.too_large
+  size.ceil_div(trees.part_size) * max(records.min_length, file.name.size)
 }
 
 // "film.001", "film.002" and so on. If one of those is taken, "film~2.001" and so on.

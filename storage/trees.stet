@@ -11,6 +11,7 @@ const fanout = block_size / pointer_size
 const part_height = 2  // Which holds 1 GiB.
 
 pub const max_size = reach(max_height)
+pub const part_size = reach(part_height)
 
 // How many bytes a tree of this height holds.
 fn reach(height: Height) -> Int { block_size * fanout.pow(height) }
@@ -186,7 +187,6 @@ fn free_children(edit tx: Transaction, node: [u8], first_slot: Int, height: Heig
 
 // Takes a tree apart into trees of 1 GiB each, without copying any data.
 pub fn split(edit tx: Transaction, tree: Tree, size: Size) -> List<Part> {
-  part_size = reach(part_height)
   var parts = List.filled_by(size.ceil_div(part_size), at => Part {
     size: min(part_size, size - at * part_size),
   })
