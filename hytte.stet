@@ -82,6 +82,13 @@ pub fn mount(generation: Generation, read_only: Bool = false) -> Volume fails Er
   claim never uses Card.write
   claim Card.read.calls.size <= 1
   claim before Card.read(first_block, into) { first_block == 0 and into.size == 8192 }
+  claim if succeeds {
+    (result.generation, result.read_only) == (generation, read_only)
+  }
+
+  claim if succeeds {
+    last headers.read returned found and can_understand(generation, found.header.flags)
+  }
 
   _ = headers.read(generation)
   Volume { generation, read_only }
@@ -268,6 +275,10 @@ fn Volume.edit_record(
 }
 
 fn Volume.inspect<T: Owned>(self, path: Str, look: fn(edit View, Record) -> T fails Error) -> T {
+  claim before paths.find(view, _) {
+    view.generation == @generation and can_understand(@generation, view.header.flags)
+  }
+
   names = paths.parse(path)
   var view = View.open(@generation)
   lookup = paths.find(edit view, names)

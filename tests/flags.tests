@@ -35,6 +35,13 @@ test "a driver that may only read leaves the card alone" {
   expect Card.write.calls.size == writes
 }
 
+test "no generation writes under read_only, even where the flags would let it" {
+  fresh(:first).write("a", "fjord")
+  writes = Card.write.calls.size
+  expect hytte.mount(each(Generation.all), read_only: true).remove("a") fails :read_only
+  expect Card.write.calls.size == writes
+}
+
 test "the flags decide who may mount" {
   hytte.format(:third, [:inline_data])
   expect hytte.mount(each(:first, :second)) fails :refused
