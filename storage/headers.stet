@@ -216,5 +216,9 @@ pub spec fn flags_in(block: [u8]) -> Flags {
 }
 
 spec fn holds(block: [u8], header: Header) -> Bool {
-  block.size == 4096 and flags_in(block) == header.flags and block[48..128] == header.spare
+  block.size == 4096
+    and block.load_le64(8) == header.sequence
+    and flags_in(block) == header.flags
+    and block[48..128] == header.spare
+    and header.root.encoding().is_prefix_of(block[128..1984])
 }

@@ -80,3 +80,8 @@ test "a header is laid out as FORMAT.md says" {
   expect bytes[48..128] == header.spare and bytes[1984..4092] == header.page_sides
   expect bytes[128..1984] == concat([[25, 0, 2], List.filled(1853, u8(0))])
 }
+
+test "the root has to be a directory" {
+  write(Header { flags: Flags {}, block_count: 16, root: Record { kind: :file, name: "" } })
+  expect read(:first) fails :damaged("the root isn't a directory")
+}

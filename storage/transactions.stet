@@ -142,6 +142,7 @@ pub fn Transaction.commit(take self) {
     header.flags == @flags and header.spare == @view.header.spare and header.root == @root
   }
 
+  claim before headers.write(header) { header.sequence > @view.header.sequence }
   claim before headers.write(_) { Card.flush returned :done and blocks.is_flushed() }
   claim if succeeds { headers.write returned _ }
   claim if fails :full or fails :damaged(_) { Card.write never called }
