@@ -28,6 +28,10 @@ claim never uses Card.write except [
 
 claim never uses Transaction.begin except [Volume.begin]
 
+// A feature is only turned on when someone asks, and only turned off once nothing uses it.
+claim never uses Transaction.turn_on except [Volume.enable]
+claim never uses Transaction.downgrade_flags except [downgrades.downgrade]
+
 // A directory can only be edited on a trail, since the others here have no transaction.
 claim never uses Directory.open except [
   Trail.open,
@@ -124,7 +128,7 @@ pub fn Volume.enable(self, feature: Feature) fails Error uses Card {
   }
 
   if not @generation.knows(feature) { fail :unknown_feature }
-  @commit((edit tx) => tx.flags.add(feature))
+  @commit((edit tx) => tx.turn_on(feature))
 }
 
 // Rewrites whatever keeps an older generation from writing, all or nothing, and turns those

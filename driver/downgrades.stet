@@ -44,7 +44,7 @@ pub fn downgrade(edit tx: Transaction, target: Generation) -> List<Split> {
     }
   }
 
-  tx.flags = tx.flags.downgraded_to(target)
+  tx.downgrade_flags(target)
   splits
 }
 

@@ -2,8 +2,8 @@
 
 import ../device { Card }
 import ../failure { Error }
-import ../layout/features { Feature }
-import ../layout/fields { inline_data_tag, wide_size_tag }
+import ../layout/features { Feature, Flags }
+import ../layout/fields { Fields, inline_data_tag, wide_size_tag }
 import ../layout/records { Record, keeps_unknown_fields, shows_changes }
 import ../storage/transactions { Transaction, keeps_its_header }
 import ../storage/trees
@@ -57,6 +57,7 @@ fn rewrite(edit tx: Transaction, edit record: Record, new_size: Int, offset: Siz
   claim keeps_unknown_fields(old tx.view.generation, old record, record)
   claim if succeeds { record.revision > old record.revision }
   claim before Card.write(_, _) { keeps_its_header() }
+  claim before Fields.set(_, tag, _) { is_announced(tag, old tx.view.header.flags) }
 
   size = size_of(tx.view, record) else fail Error.too_large
   if fits_inline(tx.view, record, new_size) {
@@ -74,6 +75,12 @@ fn rewrite(edit tx: Transaction, edit record: Record, new_size: Int, offset: Siz
   }
 
   record.mark_changed()
+}
+
+// The flag is on that keeps older drivers from misreading or spoiling a file with this field.
+spec fn is_announced(tag: u16, flags: Flags) -> Bool {
+  (tag == 0x0001 and flags.needed_to_write % 2 == 1)
+    or (tag == 0x0002 and flags.needed_to_read % 2 == 1)
 }
 
 fn fits_inline(view: View, record: Record, size: Int) -> Bool {

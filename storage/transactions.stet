@@ -2,7 +2,7 @@
 
 import ../device { Card, block_size }
 import ../failure { Error }
-import ../layout/features { Flags, Generation, can_preserve, keeps_unknown_flags }
+import ../layout/features { Feature, Flags, Generation, can_preserve, keeps_unknown_flags }
 import ../layout/fields { ApplicationTag }
 import ../layout/pointer { Pointer }
 import ../layout/records { Record, may_follow }
@@ -17,7 +17,7 @@ const max_unwritten_blocks = 1024
 pub unique type Transaction {
   pub view: View,
   pub readonly root: Record,
-  pub flags: Flags,
+  pub readonly flags: Flags,
   pub directory_blocks: Int,
   pub readonly is_root_out: ProofOnly<Bool> = proof_only(false),
   pub readonly caller_tag: ProofOnly<ApplicationTag?> = proof_only(none),
@@ -61,6 +61,12 @@ pub spec fn is_cleared_to_write(generation: Generation) -> Bool {
 // An edit doesn't read the header again, so it writes under the flags that let it begin. Claiming
 // this spares the proof of each call a long search through the edit's code.
 pub spec fn keeps_its_header() -> Bool { headers.read never called }
+
+pub fn Transaction.turn_on(edit self, feature: Feature) { @flags.add(feature) }
+
+pub fn Transaction.downgrade_flags(edit self, target: Generation) {
+  @flags = @flags.downgraded_to(target)
+}
 
 // Notes, for the proofs alone, that the application has asked for this field of its own to change.
 pub fn Transaction.allow_change_to(edit self, tag: ApplicationTag) { @caller_tag = proof_only(tag) }
