@@ -73,7 +73,7 @@ A directory of two blocks or more may have a field with tag 0x8001. It holds a t
 
 The tree is a hash table of 2^n cells, searched by linear probing from the hash's low n bits. A cell has a name's XXH32 hash (4 bytes) and one more than the number of its block in the directory (4), or zeros.
 
-The index is *stale* unless its revision equals the record's. The first generation knows nothing of this. It just raises the record's revision and carries the field over, as it would any other. A change also rewrites each directory above it, so those count as changed too.
+The index is *stale* unless its revision equals the record's, and the directory's blocks could hold as many names as it counts. The first generation knows nothing of this. It just raises the record's revision and carries the field over, as it would any other. A change also rewrites each directory above it, so those count as changed too.
 
 ## Wide sizes
 A file's size of 0xFFFFFFFF has always meant "too large for this field", so the first generation won't read such a file, though it can read the rest. The real size, of up to 2^48, is in a field with tag 0x0001 (8 bytes). A driver that doesn't know that field may not write, since it couldn't keep the two in step.

@@ -4,6 +4,10 @@
 - **Which generation added what?** SPEC.md doesn't say. Here the second (the camera) added directory indexes and wide sizes, and the third (the laptops) added inline data.
 - **What should a downgrade do with a file that's too large for the first generation?** SPEC.md says that it "rewrites whatever blocks an older one", so it splits the file into numbered parts and reports them. It doesn't refuse, and nothing joins the parts again.
 - **May a new driver turn a feature on by itself?** Here it may not, since one small file from a laptop would lock the frame out. Someone has to ask for it.
+- **Does the rule about stale indexes have to hold on a forged card?** Here it doesn't. If an index claims a revision that's yet to come, and the frame's changes stop just there, a newer driver trusts it and misses the frame's new files. No driver makes such an index. It could also record its directory's root pointer, but that changes the format, and a forger could still make a wrong index that's current.
+- **Should a read fail because its index couldn't be saved?** Here it does if the card fails the write, so a laptop can fail to read a photo from a worn-out card that the frame still reads. It could return the photo, but would then hide that the card is failing.
+- **Should something with a decayed block of pointers be removable?** Here `remove` fails with `damaged`, even for an empty directory where only the index has decayed. It could go ahead, but the blocks below would be lost until the card is formatted.
+- **Should a full card keep room to shorten or split a file?** Here it only keeps room to remove one, so `resize` and `downgrade` can fail with `full` until something is removed. A larger reserve would take that space from files.
 
 ## Rules that must always hold
 1. A driver never writes to a card that has a feature it can't safely preserve, and never reads one that it would misread.
@@ -18,10 +22,10 @@
 - A card holds from 64 KiB to 2 TiB. A file holds 2 bytes short of 4 GiB, or 256 TiB with wide sizes.
 - `format` refuses a card that has an intact header, whatever its flags, and overwrites anything else. To start afresh, zero the first two blocks.
 - Names are compared byte for byte, so case and Unicode form matter. A rename never replaces anything.
-- A lookup may write, in order to rebuild an index. If the driver may only read, or the card is full or write-protected, it searches the directory instead. If the card fails the write, the call fails, so mount a worn-out card with `read_only: true`.
+- A lookup may write, in order to rebuild an index. If the driver may only read, or the card is full or write-protected, it searches the directory instead, and writes no index. If the card fails the write, the call fails, so mount a worn-out card with `read_only: true`.
 - If a directory's index doesn't fit or has decayed, a change in that directory goes ahead and leaves it stale.
 - Overwriting a file needs room for the old and the new bytes at once. Removing works on a full card.
 - If the card fails or becomes write-protected partway through a change, the change may have been made. After any other failure, it wasn't.
-- A downgrade needs a free block for each inline file, and changes nothing if it doesn't fit. Indexes stay on.
+- A downgrade needs a free block for each inline file, and room for the records of a split file's parts. It changes nothing if it doesn't fit. Indexes stay on.
 - A downgrade splits `film` into `film.001`, `film.002` and so on, of 1 GiB each, or `film~2.001` if a name is taken. A long name is shortened to fit. The first part keeps the fields.
 - Damage is reported and not repaired, apart from one copy of the header, or an index's cells.

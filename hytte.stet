@@ -156,7 +156,7 @@ pub fn Volume.index_state(self, path: Str) -> IndexState fails Error uses Card {
   })
 }
 
-// Returns none if nothing has that path.
+// Returns none if a name on the path is missing, and fails if the path leads through a file.
 pub fn Volume.stat(self, path: Str) -> Kind? fails Error uses Card {
   claim before Card.write(_, _) { @may_write() }
 
