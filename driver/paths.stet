@@ -1,5 +1,6 @@
 // Finding and editing records by their paths.
 
+import ../device { Card }
 import ../failure { Error }
 import ../layout/pointer { Tree }
 import ../layout/records { Record, is_valid_name }
@@ -8,7 +9,6 @@ import ../storage/trees
 import ../storage/views { View }
 import ./directories { Directory }
 import ./trails { Trail }
-import ../device { Card }
 
 // Every path starts at the root, so slashes at its ends make no difference.
 pub fn parse(path: Str) -> List<Str> {
