@@ -1,18 +1,14 @@
 # Notes
 
 ## Open questions
-- **Which generation added what?** SPEC.md doesn't say. Here the second (the camera) added directory indexes and wide sizes, and the third (the laptops) added inline data.
-- **What should a downgrade do with a file that's too large for the first generation?** SPEC.md says that it "rewrites whatever blocks an older one", so it splits the file into numbered parts and reports them. It doesn't refuse, and nothing joins the parts again.
-- **May a new driver turn a feature on by itself?** Here it may not, since one small file from a laptop would lock the frame out. Someone has to ask for it.
-- **Does the rule about stale indexes have to hold on a forged card?** Here it doesn't. If an index claims a revision that's yet to come, and the frame's changes stop just there, a newer driver trusts it and misses the frame's new files. No driver makes such an index. It could also record its directory's root pointer, but that changes the format, and a forger could still make a wrong index that's current.
 - **Should a read fail because its index couldn't be saved?** Here it does if the card fails the write, so a laptop can fail to read a photo from a worn-out card that the frame still reads. It could return the photo, but would then hide that the card is failing.
 - **Should something with a decayed block of pointers be removable?** Here `remove` fails with `damaged`, even for an empty directory where only the index has decayed. It could go ahead, but the blocks below would be lost until the card is formatted.
-- **Should a full card keep room to shorten or split a file?** Here it only keeps room to remove one, so `resize` and `downgrade` can fail with `full` until something is removed. A larger reserve would take that space from files.
+- **Should a full card keep room to shorten a file?** Here it only keeps room to remove one, so `resize` can fail with `full` until something is removed. A larger reserve would take that space from files.
 
 ## Rules that must always hold
 1. A driver never writes to a card that has a feature it can't safely preserve, and never reads one that it would misread.
 2. The fields of a record that a driver doesn't know survive its edits, byte for byte. So do the header's unknown flags and spare bytes.
-3. A newer driver never trusts an index after an older one has changed that directory. So every change raises the directory's revision, and nothing lowers it.
+3. A newer driver never trusts an index after an older one has changed that directory. So every change raises the directory's revision, and nothing lowers it. This covers cards that drivers wrote, decay and power cuts included, and not forged ones.
 4. Mounting is quick however full the card is, and a stale index is rebuilt only when it's used.
 5. After a downgrade the older driver can write to the card, and no byte of any file is lost.
 6. A file reads back as it was written, whichever drivers have had the card since.
@@ -26,6 +22,6 @@
 - If a directory's index doesn't fit or has decayed, a change in that directory goes ahead and leaves it stale.
 - Overwriting a file needs room for the old and the new bytes at once. Removing works on a full card.
 - If the card fails or becomes write-protected partway through a change, the change may have been made. After any other failure, it wasn't.
-- A downgrade needs a free block for each inline file, and room for the records of a split file's parts. It changes nothing if it doesn't fit. Indexes stay on.
-- A downgrade splits `film` into `film.001`, `film.002` and so on, of 1 GiB each, or `film~2.001` if a name is taken. A long name is shortened to fit. The first part keeps the fields.
+- A downgrade needs a free block for each inline file, and room for the records of a split file's parts. If it doesn't fit, it fails with `full` and changes nothing. Indexes stay on.
+- A downgrade splits `film` into `film.001`, `film.002` and so on, of 1 GiB each, or `film~2.001` if a name is taken. A long name is shortened to fit. The first part keeps the fields, and nothing joins the parts again.
 - Damage is reported and not repaired, apart from one copy of the header, or an index's cells.
