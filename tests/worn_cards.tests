@@ -1,0 +1,60 @@
+// A card that has worn out still answers questions.
+
+import hytte { Generation }
+import hytte/device { Card }
+import ./helpers { fresh }
+import ./test_card { TestCard }
+
+fn photo_path(number: Int) -> Text { "album/p{number.zero_pad(3)}.jpg" }
+
+// The frame keeps no index, so the first lookup by a newer driver builds one.
+fn card_from_the_frame() -> TestCard {
+  var card = TestCard { size: 400 }
+  with Card = edit card {
+    frame = fresh(:first, [:directory_indexes])
+    frame.make_directory("album")
+    for number in 0..300 { frame.write(photo_path(number), "photo") }
+  }
+
+  card
+}
+
+with Card = card_from_the_frame()
+
+test "a card that fails every write can be read, and a change reports it" {
+  Card.requests_left = 0
+  for generation in Generation.all {
+    volume = hytte.mount(generation)
+    expect volume.read("album/p299.jpg") == "photo".bytes
+    expect volume.read_at("album/p299.jpg", 1, 3) == "hot".bytes
+    expect volume.stat("album/p299.jpg") == :file(5)
+    expect volume.field("album/p299.jpg", 0x4000) is none
+    expect volume.stat("album/no") is none
+    expect volume.read("album/no") fails :missing
+    expect volume.write("album/new", "photo") fails :card_failed
+  }
+}
+
+test "a card that fails partway through saving an index loses nothing" {
+  laptop = hytte.mount(:third)
+  var requests = 0, is_saved = false
+  while not is_saved {
+    var card = TestCard { size: Card.size, blocks: Card.blocks, requests_left: requests }
+    with Card = edit card { expect laptop.read("album/p299.jpg") == "photo".bytes }
+    is_saved = card.requests_left != 0
+
+    card.requests_left = none
+    with Card = edit card {
+      expect laptop.read(photo_path(0)) == "photo".bytes
+      expect laptop.index_state("album") == :current
+      for generation in Generation.all {
+        volume = hytte.mount(generation)
+        for number in 0..300 { expect volume.read(photo_path(number)) == "photo".bytes }
+      }
+    }
+
+    requests += 1
+  }
+
+  expect requests > 7
+}
