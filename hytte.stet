@@ -283,6 +283,10 @@ fn Volume.inspect<T: Owned>(self, path: Str, look: fn(edit View, Record) -> T fa
     view.generation == @generation and can_understand(@generation, view.header.flags)
   }
 
+  // Nothing that happens once it starts on an index changes how the call ends.
+  claim Volume.begin never called
+    or (last paths.find returned found and if found.record is none { fails :missing } else { succeeds })
+
   names = paths.parse(path)
   var view = View.open(@generation)
   lookup = paths.find(edit view, names)

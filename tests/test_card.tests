@@ -10,6 +10,7 @@ pub data TestCard {
   blocks_read: Int = 0,
   blocks_written: Int = 0,
   requests_left: Int? = none,                // Writes and flushes fail once this reaches 0.
+  reads_left: Int? = none,  // Reads fail once this does.
   before_flush: Map<Int, List<u8>> = Map(),  // What each unflushed block used to hold.
 }
 
@@ -17,8 +18,9 @@ pub TestCard is Card {
   fn block_count(self) -> Size { @size }
 
   fn read(edit self, first_block: Size, edit into: [u8]) -> Card.read {
-    if first_block + into.size / block_size > @size { return :failed }
+    if first_block + into.size / block_size > @size or @reads_left == 0 { return :failed }
 
+    @reads_left = @reads_left.map(left => left - 1)
     into.fill(0)
     for at in 0..into.size by block_size {
       @blocks_read += 1

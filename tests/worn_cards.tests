@@ -1,8 +1,8 @@
 // A card that has worn out still answers questions.
 
-import hytte { Generation }
+import hytte { Generation, Volume }
 import hytte/device { Card }
-import ./helpers { fresh }
+import ./helpers { fresh, make_album, photo }
 import ./test_card { TestCard }
 
 fn photo_path(number: Int) -> Text { "album/p{number.zero_pad(3)}.jpg" }
@@ -57,4 +57,50 @@ test "a card that fails partway through saving an index loses nothing" {
   }
 
   expect requests > 7
+}
+
+type Question = stat | list | read | read_at | field | index_state
+
+fn answer_to(question: Question, volume: Volume, path: Str) -> Text {
+  {
+    match question {
+      :stat => volume.stat(path).map(kind => "{kind}") else "none"
+      :list => "{volume.list(path)}"
+      :read => volume.read(path).utf8_lossy()
+      :read_at => volume.read_at(path, 1, 3).utf8_lossy()
+      :field => volume.field(path, 0x4000).map(value => value.utf8_lossy()) else "none"
+      :index_state => "{volume.index_state(path)}"
+    }
+  } catch problem {
+    "{problem}"
+  }
+}
+
+// A read-only mount makes just the reads that its answer needs, and fails if one of those does.
+test "wherever the card fails, a question gets the answer that a read-only mount gives"
+    with Card = TestCard { size: 40 } {
+  frame = fresh(:first, [:directory_indexes])
+  make_album(frame, "jul", 15)
+  make_album(frame, "jul/2026", 1)
+  frame.write("jul/note", "god jul")
+  frame.set_field("jul/note", 0x4000, "hilsen")
+
+  question = each(Question.all)
+  start = TestCard { size: Card.size, blocks: Card.blocks }
+  for path in ["jul/note", "jul/2026", "jul/no"] {
+    for count in 0..20 {
+      for worn in [
+        TestCard { ..start, reads_left: count },
+        TestCard { ..start, requests_left: count },
+      ] {
+        answers = [true, false].map(read_only => {
+          laptop = hytte.mount(:third, read_only)
+          var card = copy worn
+          with Card = edit card { answer_to(question, laptop, path) }
+        })
+
+        expect answers[0] == answers[1]
+      }
+    }
+  }
 }
