@@ -1,7 +1,6 @@
 # Notes
 
 ## Open questions
-- **Should a read fail because its index couldn't be saved?** Here it does if the card fails the write, so a laptop can fail to read a photo from a worn-out card that the frame still reads. It could return the photo, but would then hide that the card is failing.
 - **Should something with a decayed block of pointers be removable?** Here `remove` fails with `damaged`, even for an empty directory where only the index has decayed. It could go ahead, but the blocks below would be lost until the card is formatted.
 - **Should a full card keep room to shorten a file?** Here it only keeps room to remove one, so `resize` can fail with `full` until something is removed. A larger reserve would take that space from files.
 
@@ -13,12 +12,13 @@
 5. After a downgrade the older driver can write to the card, and no byte of any file is lost.
 6. A file reads back as it was written, whichever drivers have had the card since.
 7. Pulling the card out leaves each change either whole or not made at all.
+8. Trouble in saving an index never changes the answer to a question.
 
 ## Other rules
 - A card holds from 64 KiB to 2 TiB. A file holds 2 bytes short of 4 GiB, or 256 TiB with wide sizes.
 - `format` refuses a card that has an intact header, whatever its flags, and overwrites anything else. To start afresh, zero the first two blocks.
 - Names are compared byte for byte, so case and Unicode form matter. A rename never replaces anything.
-- A lookup may write, in order to rebuild an index. If the driver may only read, or the card is full or write-protected, it searches the directory instead, and writes no index. If the card fails the write, the call fails, so mount a worn-out card with `read_only: true`.
+- A lookup may write, in order to rebuild an index. If the driver may only read, or the card is full or write-protected, it searches the directory instead, and writes no index. If the card fails while the index is rebuilt or saved, the call still answers, and the next one tries again. So only a change shows that a card has worn out, and such a card is quicker to read with `read_only: true`.
 - If a directory's index doesn't fit or has decayed, a change in that directory goes ahead and leaves it stale.
 - Overwriting a file needs room for the old and the new bytes at once. Removing works on a full card.
 - If the card fails or becomes write-protected partway through a change, the change may have been made. After any other failure, it wasn't.

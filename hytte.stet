@@ -285,7 +285,8 @@ fn Volume.inspect<T: Owned>(self, path: Str, look: fn(edit View, Record) -> T fa
 
   // Nothing that happens once it starts on an index changes how the call ends.
   claim Volume.begin never called
-    or (last paths.find returned found and if found.record is none { fails :missing } else { succeeds })
+    or (last paths.find returned found
+      and if found.record is none { fails :missing } else { succeeds })
 
   names = paths.parse(path)
   var view = View.open(@generation)
@@ -294,10 +295,7 @@ fn Volume.inspect<T: Owned>(self, path: Str, look: fn(edit View, Record) -> T fa
 
   if lookup.unindexed_depth is some(depth) {
     // The answer stands without an index, so a card that can't take one is still readable.
-    @commit((edit tx) => paths.reindex(edit tx, names[..=depth])) catch :read_only
-      | :write_protected
-      | :full
-      | :damaged(_) {}
+    @commit((edit tx) => paths.reindex(edit tx, names[..=depth])) catch _ {}
   }
 
   answer else fail Error.missing

@@ -60,6 +60,13 @@ test "a change that's cut off at any point is whole or not made at all" {
     for _ in 0..8 {
       var card = TestCard { ..start, requests_left: requests }
       is_done = with Card = edit card { is_finished(() => make(change)) }
+
+      // A lookup answers even if it's cut off, so only the card can say whether it was.
+      if change is :reindex {
+        expect is_done
+        is_done = card.requests_left != 0
+      }
+
       card.pull_out(edit rng)
       state = state_of(edit card)
       expect state == after or (state == before and not is_done)

@@ -10,7 +10,7 @@ pub data TestCard {
   blocks_read: Int = 0,
   blocks_written: Int = 0,
   requests_left: Int? = none,                // Writes and flushes fail once this reaches 0.
-  reads_left: Int? = none,  // Reads fail once this does.
+  reads_left: Int? = none,                   // Reads fail once this does.
   before_flush: Map<Int, List<u8>> = Map(),  // What each unflushed block used to hold.
 }
 
