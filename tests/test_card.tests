@@ -11,6 +11,7 @@ pub data TestCard {
   blocks_written: Int = 0,
   requests_left: Int? = none,                // Writes and flushes fail once this reaches 0.
   reads_left: Int? = none,                   // Reads fail once this does.
+  unreadable_block: Int? = none,
   before_flush: Map<Int, List<u8>> = Map(),  // What each unflushed block used to hold.
 }
 
@@ -23,6 +24,8 @@ pub TestCard is Card {
     @reads_left = @reads_left.map(left => left - 1)
     into.fill(0)
     for at in 0..into.size by block_size {
+      if @unreadable_block == first_block + at / block_size { return :failed }
+
       @blocks_read += 1
       if @blocks.get(first_block + at / block_size) is some(block) {
         into[at..at + block_size].copy_from(block)
