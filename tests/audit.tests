@@ -28,13 +28,14 @@ type Audit {
   directory_blocks: Int = 0,
 }
 
-// Returns everything on the card by its path, such as "/a/b". The root's is "".
-pub fn audit() -> Map<Text, Item> {
+// Returns everything on the card by its path, such as "/a/b". The root's is "". `lost` has the
+// blocks that should be marked as in use though nothing leads to them.
+pub fn audit(lost: [Int] = []) -> Map<Text, Item> {
   intact =
     [0, 1].map(n => block(n)).filter(bytes => bytes.starts_with("HYTTE-FS") and is_sealed(bytes))
   header = intact.max_by(bytes => bytes.load_le64(8)) else panic("no header is intact")
 
-  var state = Audit { header }
+  var state = Audit { header, used: Set.of(lost) }
   state.visit("", parse_record(header[128..]))
   state.check_bitmap()
   expect header.load_le32(32) == state.used.size

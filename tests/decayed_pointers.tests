@@ -1,12 +1,14 @@
 // A block of pointers that has decayed doesn't stop a change that discards all that's below it.
 
-import hytte { Generation }
+import hytte { Feature, Generation }
 import hytte/device { Card }
 import ../driver/paths
 import ../layout/pointer { Pointer, Tree }
 import ../layout/records { Record }
 import ../storage/blocks
 import ../storage/views { View }
+import ./audit { audit }
+import ./future
 import ./helpers { fresh, names_in, picture, used_blocks }
 import ./test_card { TestCard }
 
@@ -102,4 +104,120 @@ test "an empty directory can be removed though its index has decayed" {
   hytte.mount(:first).remove("album/999")
   volume.remove("album")
   expect names_in(volume, "") == []
+}
+
+// A block of pointers, with the bytes that it covers and every block below it.
+data Node { block: Int, from: Int, to: Int, below: List<Int> }
+
+// Adds the tree's blocks of pointers to `nodes`, and returns all of its blocks.
+fn explore(tree: Tree, from: Int, edit nodes: List<Node>) -> List<Int> {
+  if tree.root.is_hole() { return [] }
+
+  block = Int(tree.root.block)
+  if tree.height == 0 { return [block] }
+
+  bytes = blocks.read(block, 1)
+  step = 4096 * 512.pow(tree.height - 1)
+  var below = List<Int>()
+  for slot in 0..512 {
+    lower = Tree { root: Pointer.load(bytes, slot * 8), height: tree.height - 1 }
+
+    // allow(may-not-terminate): each call is one level lower.
+    below.append(explore(lower, from + slot * step, edit nodes))
+  }
+
+  nodes.push(Node { block, from, to: from + 512 * step, below })
+  below + [block]
+}
+
+fn nodes_of(tree: Tree) -> List<Node> {
+  var nodes = List<Node>()
+  _ = explore(tree, 0, edit nodes)
+  nodes
+}
+
+// The worst that decay can do is to make a pointer lead to another file's block.
+fn card_with_decay_in(node: Node) -> TestCard {
+  var card = TestCard { size: Card.size, blocks: Card.blocks }
+  edit bytes = card.blocks.get(node.block) else panic("it's in use")
+  record_of("photo").tree.root.store(edit bytes, 0)
+  card
+}
+
+type Change = remove | write | shorten(Size) | write_at(from: Size, to: Size)
+
+fn Change.make(self) {
+  laptop = hytte.mount(:third)
+  match self {
+    :remove => laptop.remove("film")
+    :write => laptop.write("film", picture(1, 5000))
+    :shorten(size) => laptop.resize("film", size)
+    :write_at(from, to) => laptop.write_at("film", from, picture(2, to - from))
+  }
+}
+
+type Fate = discarded | partly_kept | untouched
+
+fn Change.fate_of(self, node: Node, film_size: Size) -> Fate {
+  (from, to) = match self {
+    :remove | :write => (0, film_size)
+    :shorten(size) => (size, film_size)
+    :write_at(start, end) => (start, end)
+  }
+
+  if to <= node.from or from >= node.to { return :untouched }
+  if from <= node.from and to >= min(node.to, film_size) { :discarded } else { :partly_kept }
+}
+
+test "whichever block of pointers decays, a change loses just what it discards below that block" {
+  edge = each(1 << 21, 1 << 30, 1 << 39)
+  film_size = edge + 5000
+  laptop = fresh(:third, Feature.all)
+  laptop.write("photo", picture(3, 600))
+  laptop.write("film", "start")
+  laptop.write_at("film", edge - 1, picture(4, 5001))
+
+  var changes: List<Change> = [:remove, :write]
+  for size in [0, 1, edge - 1, edge, edge + 1] { changes.push(:shorten(size)) }
+  for from in edge - 1..=edge + 1 {
+    for to in film_size - 1..=film_size + 1 { changes.push(:write_at(from, to)) }
+  }
+
+  for change in changes {
+    var sound = TestCard { size: Card.size, blocks: Card.blocks }
+    with Card = edit sound { change.make() }
+    before = audit()
+    after = with Card = edit sound { audit() }
+
+    for node in nodes_of(record_of("film").tree) {
+      fate = change.fate_of(node, film_size)
+      intact = blocks.read(node.block, 1)
+      var card = card_with_decay_in(node)
+      with Card = edit card {
+        if fate is :partly_kept { expect change.make() fails :damaged(_) } else { change.make() }
+
+        if fate is :discarded {
+          expect audit(lost: node.below) == after
+        } else {
+          blocks.write(node.block, intact)
+          expect audit() == if fate is :untouched { after } else { before }
+        }
+      }
+    }
+  }
+}
+
+test "a removal frees what it can of the decayed tree of an unknown field" {
+  volume = fresh(each(Generation.all))
+  volume.write("photo", "p")
+  before = audit()
+  volume.write("film", picture(1, 9000))
+  future.add_field("film", 0x9000, "thumb")
+
+  node = nodes_of(field_tree("film", 0x9000))[0]
+  var card = card_with_decay_in(node)
+  with Card = edit card {
+    volume.remove("film")
+    expect audit(lost: node.below) == before
+  }
 }
