@@ -35,6 +35,8 @@ The bitmap follows the headers, and has a page for every 32,736 blocks of the vo
 ## Trees
 The bytes of a file or a directory are kept in a tree. A *pointer* is a block's number (4 bytes) and its checksum (4), and a pointer to block 0 stands for zeros. A *tree* is a pointer and a height from 0 to 4 (1 byte). At height 0 it leads to a block of data, and above that to a block of 512 pointers to trees that are one lower. Whatever lies past the tree's reach, or past the size in its record, is zeros.
 
+A driver that discards everything below a block of pointers frees that block even if it fails its checksum, but then follows none of its pointers. So the bitmap may show blocks in use that nothing leads to.
+
 ## Records
 A record describes one file or directory.
 

@@ -1,7 +1,6 @@
 # Notes
 
 ## Open questions
-- **Should something with a decayed block of pointers be removable?** Here `remove` fails with `damaged`, even for an empty directory where only the index has decayed. It could go ahead, but the blocks below would be lost until the card is formatted.
 - **Should a full card keep room to shorten a file?** Here it only keeps room to remove one, so `resize` can fail with `full` until something is removed. A larger reserve would take that space from files.
 
 ## Rules that must always hold
@@ -13,15 +12,17 @@
 6. A file reads back as it was written, whichever drivers have had the card since.
 7. Pulling the card out leaves each change either whole or not made at all.
 8. Trouble in saving an index never changes the answer to a question.
+9. Getting rid of something decayed never frees a block that anything else uses.
 
 ## Other rules
 - A card holds from 64 KiB to 2 TiB. A file holds 2 bytes short of 4 GiB, or 256 TiB with wide sizes.
 - `format` refuses a card that has an intact header, whatever its flags, and overwrites anything else. To start afresh, zero the first two blocks.
 - Names are compared byte for byte, so case and Unicode form matter. A rename never replaces anything.
 - A lookup may write, in order to rebuild an index. If the driver may only read, or the card is full or write-protected, it searches the directory instead, and writes no index. If the card fails while the index is rebuilt or saved, the call still answers, and the next one tries again. So only a change shows that a card has worn out, and such a card is quicker to read with `read_only: true`.
-- If a directory's index doesn't fit or has decayed, a change in that directory goes ahead and leaves it stale.
+- If a directory's index doesn't fit or has decayed, a change in that directory goes ahead, and may leave it stale.
 - Overwriting a file needs room for the old and the new bytes at once. Removing works on a full card.
 - If the card fails or becomes write-protected partway through a change, the change may have been made. After any other failure, it wasn't.
 - A downgrade needs a free block for each inline file, and room for the records of a split file's parts. If it doesn't fit, it fails with `full` and changes nothing. Indexes stay on.
 - A downgrade splits `film` into `film.001`, `film.002` and so on, of 1 GiB each, or `film~2.001` if a name is taken. A long name is shortened to fit. The first part keeps the fields, and nothing joins the parts again.
-- Damage is reported and not repaired, apart from one copy of the header, or an index's cells.
+- Damage is reported and not repaired, apart from one copy of the header, or an index.
+- A change that never touches a decayed block goes ahead, and leaves it as it is. A rename is one, and so is a cut that keeps all that the block covers.

@@ -205,6 +205,7 @@ pub fn Directory.add(edit self, edit tx: Transaction, record: Record) {
 pub fn Directory.replace(edit self, edit tx: Transaction, slot: Slot, record: Record) {
   require record.name == slot.record.name
   proved require tx.may_replace(slot.record, record)
+  claim if old tx.holds_every_block { Card.write never called }
 
   // It takes the slot's place between the same neighbors, or else it's moved.
   claim if succeeds {
@@ -225,6 +226,8 @@ pub fn Directory.replace(edit self, edit tx: Transaction, slot: Slot, record: Re
 
 // Fills the gap from the last block, so that a directory shrinks as it empties.
 pub fn Directory.remove(edit self, edit tx: Transaction, slot: Slot) {
+  claim if old tx.holds_every_block { Card.write never called }
+
   // Only the slot's own bytes are left out of its block.
   claim if succeeds {
     any Directory.read_block(_, _, block) returned held {
@@ -261,6 +264,8 @@ fn Directory.block_with(self, edit view: View, slot: Slot) -> List<u8> {
 
 // Writes a block with these records, and as many of the last block's as fit after them.
 fn Directory.top_up(edit self, edit tx: Transaction, block: Size, packed: [u8]) {
+  claim if old tx.holds_every_block { Card.write never called }
+
   // Between the two blocks, no byte is lost, changed or repeated.
   claim if succeeds {
     last Directory.read_block(_, _, old @block_count - 1) returned donor

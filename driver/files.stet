@@ -71,7 +71,7 @@ fn rewrite(edit tx: Transaction, edit record: Record, new_size: Int, offset: Siz
     move_out_of_line(edit tx, edit record)
     set_size(tx.view, edit record, new_size)
     if new_size < size { trees.truncate(edit tx, edit record.tree, new_size) }
-    trees.write(edit tx, edit record.tree, offset, data)
+    trees.write(edit tx, edit record.tree, offset, data, reaches_end: offset + data.size >= size)
   }
 
   record.mark_changed()

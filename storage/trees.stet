@@ -74,13 +74,21 @@ pub fn read(edit view: View, tree: Tree, offset: Size, edit into: [u8]) {
   }
 }
 
-pub fn write(edit tx: Transaction, edit tree: Tree, offset: Size, data: [u8]) {
+// `reaches_end` says that the tree holds only zeros past the bytes that `data` replaces.
+pub fn write(
+  edit tx: Transaction,
+  edit tree: Tree,
+  offset: Size,
+  data: [u8],
+  reaches_end: Bool = false,
+) {
   require offset + data.size <= max_size
+  claim if old tx.holds_every_block { Card.write never called }
 
   if data.is_empty() { return }
   tx.ensure_room(data.size / block_size)
   while reach(tree.height) < offset + data.size { raise(edit tx, edit tree) }
-  tree.root = write_within(edit tx, tree, offset, data)
+  tree.root = write_within(edit tx, tree, offset, data, reaches_end)
 }
 
 fn raise(edit tx: Transaction, edit tree: Tree) {
@@ -93,12 +101,24 @@ fn raise(edit tx: Transaction, edit tree: Tree) {
 }
 
 // Returns the tree's new root.
-fn write_within(edit tx: Transaction, tree: Tree, offset: Int, data: [u8]) -> Pointer {
+fn write_within(
+  edit tx: Transaction,
+  tree: Tree,
+  offset: Int,
+  data: [u8],
+  reaches_end: Bool,
+) -> Pointer {
   claim if old tx.holds_every_block { Card.write never called }
 
   if tree.height == 0 and data.size == block_size { return replace_block(edit tx, tree.root, data) }
 
-  var block = tx.view.read_block(tree.root)
+  replaces_all = offset == 0 and (reaches_end or data.size == reach(tree.height))
+  var block = if tree.height > 0 and replaces_all {
+    read_to_discard(edit tx.view, tree.root)
+  } else {
+    tx.view.read_block(tree.root)
+  }
+
   if tree.height == 0 {
     block[offset..offset + data.size].copy_from(data)
     return replace_block(edit tx, tree.root, block)
@@ -118,7 +138,7 @@ fn write_within(edit tx: Transaction, tree: Tree, offset: Int, data: [u8]) -> Po
     lower = subtree(block, share.slot, tree.height)
 
     // allow(may-not-terminate): each call is one level lower, in a tree of at most five.
-    pointer = write_within(edit tx, lower, share.offset, data[share.from..share.to])
+    pointer = write_within(edit tx, lower, share.offset, data[share.from..share.to], reaches_end)
     pointer.store(edit block, share.slot * pointer_size)
   }
 
@@ -170,13 +190,23 @@ fn cut(edit tx: Transaction, tree: Tree, size: Int) -> Pointer {
 
 pub fn free(edit tx: Transaction, tree: Tree) {
   if tree.height > 0 and not tree.root.is_hole() {
-    node = tx.view.read_block(tree.root)
+    node = read_to_discard(edit tx.view, tree.root)
 
     // allow(may-not-terminate): each call is one level lower, in a tree of at most five.
     free_children(edit tx, node, 0, tree.height)
   }
 
   tx.free_block(tree.root)
+}
+
+// Reads a block of pointers, when nothing below it will be kept. One that has decayed could lead to
+// anyone's blocks, so it counts as all holes, and the blocks that it led to stay marked as in use.
+fn read_to_discard(edit view: View, node: Pointer) -> List<u8> {
+  claim if succeeds {
+    blocks.checksum(result) == node.checksum or result.all(byte => byte == 0)
+  }
+
+  view.read_unless_decayed(node) else blocks.zeros(1)
 }
 
 fn free_children(edit tx: Transaction, node: [u8], first_slot: Int, height: Height) {

@@ -1,6 +1,6 @@
 // A volume as one call of one driver sees it. Nothing here can write to the card.
 
-import ../device { block_size }
+import ../device { Card, block_size }
 import ../failure { Error }
 import ../layout/features { Feature, Generation }
 import ../layout/pointer { Pointer }
@@ -54,6 +54,20 @@ pub fn View.read_block(edit self, pointer: Pointer) -> List<u8> {
   if @cache.size >= max_cached_blocks { @cache.clear() }
   @cache[pointer] = block
   block
+}
+
+// Returns none if the card gave the block back, and it fails its checksum.
+pub fn View.read_unless_decayed(edit self, pointer: Pointer) -> List<u8>? {
+  claim if succeeds and result is none {
+    last Card.read(number, block) returned :done
+      and number == pointer.block
+      and blocks.checksum(block) != pointer.checksum
+  }
+
+  // A block that's held in memory can't decay. If it doesn't match, it has another owner.
+  if not @is_on_card(pointer) { return @read_block(pointer) }
+
+  some(@read_block(pointer)) catch :damaged(_) { none }
 }
 
 // Reads blocks that lie side by side with one request, straight into the caller's memory.

@@ -8,6 +8,7 @@ import ../layout/records { Record }
 import ../storage/blocks { seal_at }
 import ../storage/headers { Header }
 import ../storage/transactions { Transaction }
+import ../storage/views { View }
 import ./future
 import ./helpers { fresh, make_album, names_in, photo, picture }
 import ./test_card { TestCard }
@@ -111,6 +112,18 @@ test "a file's new bytes aren't taken for its directory's" with Card = TestCard 
 
   expect frame.write(each("c", "b"), [1]) fails :damaged(_)
   expect names_in(frame, "") == ["a", "b"]
+}
+
+test "a block that a change has just taken isn't freed as decayed"
+    with Card = TestCard { size: 40 } {
+  frame = fresh(:first)
+  frame.write("a", "")
+  frame.write("film", picture(1, 9000))
+  var view = View.open(:first)
+  offer_as_free(paths.find(edit view, ["film"]).record?.tree.root.block else panic("it's there"))
+
+  expect frame.remove("film") fails :damaged(_)
+  expect names_in(frame, "") == ["a", "film"]
 }
 
 test "bytes with a directory's own checksum don't cause a panic" with Card = TestCard { size: 40 } {

@@ -183,18 +183,20 @@ test "an index that has decayed is rebuilt" {
 }
 
 // With this many names, the index's first block holds pointers, so its others can't be freed.
-test "an index that's too decayed to rebuild stops neither a lookup nor a change" {
+test "an index whose pointers have decayed is rebuilt, and loses its old cells' room" {
   camera = fresh(:second, [:directory_indexes])
   make_album(camera, "jul", 400)
   Card.flip_a_bit(index_block("jul"))
 
+  used_before = used_blocks()
   expect camera.stat(photo("jul", 7)) == :file(0)
+  expect used_blocks() == used_before + 2
   camera.remove(photo("jul", 7))
   expect camera.stat(photo("jul", 7)) is none and camera.list("jul").size == 399
-  expect camera.index_state("jul") == :stale
+  expect camera.index_state("jul") == :current
 }
 
-test "a lookup below such an index doesn't write one that it can't keep" {
+test "a change below such an index leaves a lookup nothing to write" {
   camera = fresh(:second, [:directory_indexes])
   for album in ["jul", "jul/2026"] { make_album(camera, album, 400) }
   Card.flip_a_bit(index_block("jul"))

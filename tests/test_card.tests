@@ -9,8 +9,8 @@ pub data TestCard {
   is_write_protected: Bool = false,
   blocks_read: Int = 0,
   blocks_written: Int = 0,
-  requests_left: Int? = none,                // Writes and flushes fail once this reaches 0.
-  reads_left: Int? = none,                   // Reads fail once this does.
+  requests_left: Int? = none,  // Writes and flushes fail once this reaches 0.
+  reads_left: Int? = none,     // Reads fail once this does.
   unreadable_block: Int? = none,
   before_flush: Map<Int, List<u8>> = Map(),  // What each unflushed block used to hold.
 }
