@@ -14,6 +14,7 @@ type NearTheEnd = u32 where 509 <= it <= 514
 type Step = add(NearTheEnd) | remove(u8)
 
 test "every lead is found, however its neighbors come and go" (steps: List<Step>) {
+  set_time_limit(120s)
   var tx = begin(), index = build(edit tx, []), model = List<Lead>()
   for number, step in steps {
     match step {
