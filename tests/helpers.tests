@@ -36,4 +36,11 @@ pub fn fill_card(volume: Volume) {
   }
 }
 
+// Adds files of one block to the root until the card says that it's full.
+pub fn fill_with_files(volume: Volume) {
+  for number in volume.list("").size..1_000_000 {
+    volume.write("filler {number}", picture(number, 4096)) catch :full { return }
+  }
+}
+
 pub fn used_blocks() -> Int { View.open(:third).header.used_blocks }
