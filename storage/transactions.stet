@@ -154,6 +154,16 @@ pub fn Transaction.commit(take self) {
   claim if fails :full or fails :damaged(_) { Card.write never called }
   claim before Card.write(_, _) { keeps_its_header() }
 
+  // No change eats into the five blocks that shortening a file may need, and one that takes no room
+  // is never refused for lack of it.
+  spec room_before = spare_room(old @view.header)
+
+  claim before headers.write(header) { spare_room(header) >= min(room_before, 5) }
+  claim if fails :full and room_before >= 0 {
+    space.capacity_of(old @view.header) - old @space.used - old @directory_blocks
+      < min(room_before, 5)
+  }
+
   // A removal copies each directory block once at most, so this much room is enough for any.
   if @space.capacity - @space.used < @directory_blocks { fail Error.full }
 
@@ -170,6 +180,11 @@ pub fn Transaction.commit(take self) {
   @space.save(edit header)
   blocks.flush()
   headers.write(header)
+}
+
+// The blocks that would still be free if every directory were copied.
+spec fn spare_room(header: Header) -> Int {
+  space.capacity_of(header) - header.used_blocks - header.directory_blocks
 }
 
 fn Transaction.write_held_blocks(edit self) {

@@ -1,6 +1,7 @@
 // Shortening a file works on a full card.
 
-import hytte { Feature }
+import hytte { Feature, Generation }
+import random
 import hytte/device { Card }
 import ./audit { audit }
 import ./helpers { fill_card, fill_with_files, fresh, make_album, photo, picture }
@@ -36,4 +37,43 @@ test "a file can be shortened though its directory has no room for it inline" {
   fill_card(laptop)
   laptop.resize(photo("jul", 3), 512)
   expect laptop.read(photo("jul", 3)) == picture(1, 512) and audit().size == 17
+}
+
+// These straddle the limit of inline data, and the reach of each height of tree.
+const sizes = [0, 1, 512, 513, 4097, 9000, (1 << 21) + 2, (1 << 30) + 2, (1 << 39) + 2]
+
+test "however full the card is, any file can be shortened by any amount, or removed" (seed: u32) {
+  set_time_limit(120s)
+  Card.size = 56
+  var rng = random.new(seed)
+  features = Feature.all.filter(_ => rng.below(3) > 0)
+  laptop = fresh(:third, features)
+  writers = Generation.all.filter(generation => hytte.access(generation) is :read_write)
+
+  // The fewer blocks the directories have off the file's path, the less room there is to spare.
+  make_album(hytte.mount(writers[0]), "jul", [3, 14, 15, 28][rng.below(4)])
+  for number in 0..3 {
+    size = sizes[rng.below(sizes.size - Int(not features.has(:wide_sizes)))]
+    for at in [0, max(size - 2, 0)] {
+      laptop.write_at(photo("jul", number), at, "ab".first_bytes(size))
+    }
+  }
+
+  for _ in 0..6 {
+    volume = hytte.mount(writers[rng.below(writers.size)])
+    fill_card(volume)
+    path = photo("/jul", rng.below(3))
+    var expected = audit()
+    edit item = expected.get(path) else continue
+    if item.contents.size == 0 or rng.below(6) == 0 {
+      volume.remove(path)
+      _ = expected.swap_remove(path)
+    } else {
+      size = min(item.contents.size - 1, sizes[rng.below(sizes.size)])
+      volume.resize(path, size)
+      item.contents.resize(size)
+    }
+
+    expect audit() == expected
+  }
 }
