@@ -68,7 +68,7 @@ Nothing that's in use is overwritten, so there's no journal for a driver to repl
 2. Write the new blocks to free space, and each changed page of the bitmap over its idle copy. Flush.
 3. Write the first header, flush, write the second, and flush.
 
-A change has to leave as many blocks free as the directories' trees take up, so that there's always room to remove something.
+A change has to leave as many blocks free as the directories' trees take up, and five more, so that there's always room to remove or shorten a file. Earlier drivers didn't keep the five, so a change that finds fewer only has to leave as many as it found.
 
 ## Directory indexes
 A directory of two blocks or more may have a field with tag 0x8001. It holds a tree, the directory's revision when the index was last right (8 bytes), the number of names (4) and a number n (1).

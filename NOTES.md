@@ -1,7 +1,7 @@
 # Notes
 
 ## Open questions
-- **Should a full card keep room to shorten a file?** Here it only keeps room to remove one, so `resize` can fail with `full` until something is removed. A larger reserve would take that space from files.
+None.
 
 ## Rules that must always hold
 1. A driver never writes to a card that has a feature it can't safely preserve, and never reads one that it would misread.
@@ -13,6 +13,7 @@
 7. Pulling the card out leaves each change either whole or not made at all.
 8. Trouble in saving an index never changes the answer to a question.
 9. Getting rid of something decayed never frees a block that anything else uses.
+10. However full these drivers make a card, any sound file on it can be shortened or removed.
 
 ## Other rules
 - A card holds from 64 KiB to 2 TiB. A file holds 2 bytes short of 4 GiB, or 256 TiB with wide sizes.
@@ -20,7 +21,9 @@
 - Names are compared byte for byte, so case and Unicode form matter. A rename never replaces anything.
 - A lookup may write, in order to rebuild an index. If the driver may only read, or the card is full or write-protected, it searches the directory instead, and writes no index. If the card fails while the index is rebuilt or saved, the call still answers, and the next one tries again. So only a change shows that a card has worn out, and such a card is quicker to read with `read_only: true`.
 - If a directory's index doesn't fit or has decayed, a change in that directory goes ahead, and may leave it stale.
-- Overwriting a file needs room for the old and the new bytes at once. Removing works on a full card.
+- Overwriting a file needs room for the old and the new bytes at once. That goes for `write` with fewer bytes too, so use `resize` to make room.
+- A card keeps as many blocks free as its directories take, and five more. If earlier drivers left it fewer than those five, a change only has to leave as many as it found. Shortening can then still fail with `full` until something is removed.
+- A file that's shortened to 512 bytes or less isn't made inline if its directory would have to grow, and the card is too full for that.
 - If the card fails or becomes write-protected partway through a change, the change may have been made. After any other failure, it wasn't.
 - A downgrade needs a free block for each inline file, and room for the records of a split file's parts. If it doesn't fit, it fails with `full` and changes nothing. Indexes stay on.
 - A downgrade splits `film` into `film.001`, `film.002` and so on, of 1 GiB each, or `film~2.001` if a name is taken. A long name is shortened to fit. The first part keeps the fields, and nothing joins the parts again.

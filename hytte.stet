@@ -219,11 +219,17 @@ pub fn Volume.write_at(self, path: Str, offset: Size, data: [u8]) fails Error us
   @edit_record(path, (edit tx, edit record) => files.write(edit tx, edit record, offset, data))
 }
 
-// Cuts a file short, or lengthens it with zeros.
+// Cuts a file short, or lengthens it with zeros. Shortening works even on a full card.
 pub fn Volume.resize(self, path: Str, size: Size) fails Error uses Card {
   claim before Card.write(_, _) { @may_write() }
 
-  @edit_record(path, (edit tx, edit record) => files.resize(edit tx, edit record, size))
+  @edit_record(path, (edit tx, edit file) => files.resize(edit tx, edit file, size)) catch :full {
+    // What's left of the file may fit in its record, but not in its directory's block.
+    @edit_record(
+      path,
+      (edit tx, edit file) => files.resize(edit tx, edit file, size, in_place: true),
+    )
+  }
 }
 
 // Moves a file or a directory, with its fields. It never replaces anything.

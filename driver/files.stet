@@ -45,22 +45,31 @@ pub fn write(edit tx: Transaction, edit record: Record, offset: Size, data: [u8]
   }
 }
 
-pub fn resize(edit tx: Transaction, edit record: Record, new_size: Size) {
+// With `in_place`, a file that's shortened isn't moved into its record, so the record doesn't grow.
+pub fn resize(edit tx: Transaction, edit record: Record, new_size: Size, in_place: Bool = false) {
   claim keeps_unknown_fields(old tx.view.generation, old record, record)
   claim if succeeds { shows_changes(old record, record) }
 
-  rewrite(edit tx, edit record, new_size, 0, [])
+  rewrite(edit tx, edit record, new_size, 0, [], in_place)
 }
 
 // Gives the file its new size, with `data` at `offset`, and keeps it wherever that size belongs.
-fn rewrite(edit tx: Transaction, edit record: Record, new_size: Int, offset: Size, data: [u8]) {
+fn rewrite(
+  edit tx: Transaction,
+  edit record: Record,
+  new_size: Int,
+  offset: Size,
+  data: [u8],
+  in_place: Bool = false,
+) {
   claim keeps_unknown_fields(old tx.view.generation, old record, record)
   claim if succeeds { record.revision > old record.revision }
   claim before Card.write(_, _) { keeps_its_header() }
   claim before Fields.set(_, tag, _) { is_announced(tag, old tx.view.header.flags) }
 
   size = size_of(tx.view, record) else fail Error.too_large
-  if fits_inline(tx.view, record, new_size) {
+  stays_in_tree = in_place and new_size < size and inline_data(tx.view, record) is none
+  if fits_inline(tx.view, record, new_size) and not stays_in_tree {
     var contents = read(edit tx.view, record, 0, new_size)
     contents.grow_to(new_size, 0)
     contents[offset..offset + data.size].copy_from(data)

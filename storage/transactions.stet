@@ -4,7 +4,7 @@ import ../device { Card, block_size }
 import ../failure { Error }
 import ../layout/features { Feature, Flags, Generation, can_preserve, keeps_unknown_flags }
 import ../layout/fields { ApplicationTag }
-import ../layout/pointer { Pointer }
+import ../layout/pointer { Pointer, max_height }
 import ../layout/records { Record, may_follow }
 import ./blocks
 import ./headers { Header }
@@ -12,6 +12,9 @@ import ./space { Space }
 import ./views { View }
 
 const max_unwritten_blocks = 1024
+
+// Shortening a file copies one block at each level of its tree.
+const room_to_shorten = max_height + 1
 
 // Dropping one without `commit` abandons it, as it has only written to free space.
 pub unique type Transaction {
@@ -164,8 +167,7 @@ pub fn Transaction.commit(take self) {
       < min(room_before, 5)
   }
 
-  // A removal copies each directory block once at most, so this much room is enough for any.
-  if @space.capacity - @space.used < @directory_blocks { fail Error.full }
+  if not @leaves_enough_room() { fail Error.full }
 
   sequence = @view.header.sequence.checked_add(1)
   var header = Header {
@@ -180,6 +182,14 @@ pub fn Transaction.commit(take self) {
   @space.save(edit header)
   blocks.flush()
   headers.write(header)
+}
+
+// Removing or shortening a file copies each directory block once at most. Earlier drivers kept no
+// more room than that, so on a card that they filled, a change only has to leave what it found.
+fn Transaction.leaves_enough_room(self) -> Bool {
+  capacity = space.capacity_of(@view.header)
+  found = capacity - @view.header.used_blocks - @view.header.directory_blocks
+  capacity - @space.used - @directory_blocks >= found.clamp(0, room_to_shorten)
 }
 
 // The blocks that would still be free if every directory were copied.

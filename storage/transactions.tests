@@ -38,6 +38,8 @@ test "a held block that's freed isn't written over its next owner" with Card = M
   held = tx.add_block(filled(1))
   tx.free_block(held)
   pointers = tx.add_blocks(List.filled(12 * block_size, u8(2)))
+  expect pointers[11].block == held.block
+  for pointer in pointers[..room_to_shorten] { tx.free_block(pointer) }
   tx.commit()
 
   var view = View.open(:first)

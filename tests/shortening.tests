@@ -3,8 +3,12 @@
 import hytte { Feature, Generation }
 import random
 import hytte/device { Card }
+import ../layout/pointer { Pointer, Tree }
+import ../storage/blocks
+import ../storage/headers
+import ../storage/space { Space }
 import ./audit { audit }
-import ./helpers { fill_card, fill_with_files, fresh, make_album, photo, picture }
+import ./helpers { fill_card, fill_with_files, fresh, make_album, photo, picture, used_blocks }
 import ./test_card { TestCard }
 
 with Card = TestCard { size: 800 }
@@ -37,6 +41,48 @@ test "a file can be shortened though its directory has no room for it inline" {
   fill_card(laptop)
   laptop.resize(photo("jul", 3), 512)
   expect laptop.read(photo("jul", 3)) == picture(1, 512) and audit().size == 17
+}
+
+test "a full card keeps five blocks free, and as many as its directories take" {
+  fill_card(fresh(:first))
+  expect used_blocks() == 800 - 4 - 5 - 1
+}
+
+// Leaves only the room that the directories take and `spare` blocks more, as earlier drivers did.
+// The rest goes to fields of the root.
+fn use_up_reserve(spare: Int) {
+  var header = headers.read(:third).header
+  var free = Space.new(header), tag: u16 = 0x9000
+  while free.available > header.directory_blocks + spare {
+    block = free.allocate(1).first
+    blocks.write(block, blocks.zeros(1))
+    root = Pointer { block: u32(block), checksum: blocks.checksum(blocks.zeros(1)) }
+    expect header.root.fields.set(tag, Tree { root }.encode())
+    tag += 1
+  }
+
+  free.save(edit header)
+  headers.write(header)
+}
+
+test "a card that earlier drivers filled allows changes that take no room" {
+  Card.size = 40
+  volume = if each(true, false) { fresh(:first) } else { fresh(:third, Feature.all) }
+  make_album(volume, "jul", 28)
+  volume.write(photo("jul", 3), picture(1, 4000))
+  fill_card(volume)
+  use_up_reserve(spare: each(0..5))
+
+  expect volume.write("new", picture(1, 4000)) fails :full
+  volume.rename("filler", "fyll")
+  for size in [3999, 512, 1] {
+    volume.resize(photo("jul", 3), size)
+    expect volume.read(photo("jul", 3)) == picture(1, size)
+  }
+
+  for number in 0..28 { volume.remove(photo("jul", number)) }
+  for path in ["jul", "fyll"] { volume.remove(path) }
+  expect audit().size == 1
 }
 
 // These straddle the limit of inline data, and the reach of each height of tree.
