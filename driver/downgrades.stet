@@ -2,7 +2,7 @@
 
 import ../device { Card, block_size }
 import ../failure { Error }
-import ../layout/features { Feature, Generation, can_preserve }
+import ../layout/features { Feature, Generation, can_preserve, keeps_unknown_flags }
 import ../layout/records { Record, keeps_unknown_fields, max_name_size }
 import ../storage/transactions { Transaction, keeps_its_header }
 import ../storage/trees
@@ -19,6 +19,10 @@ pub fn downgrade(edit tx: Transaction, target: Generation) -> List<Split> {
   proved require not tx.is_root_out
   claim if succeeds { not tx.is_root_out }
   claim if succeeds { can_preserve(target, tx.flags) }
+  claim if succeeds and can_preserve(old tx.view.generation, old tx.flags) {
+    keeps_unknown_flags(old tx.view.generation, old tx.flags, tx.flags)
+  }
+
   claim before rewrite_directory(_, _, directory, children, _) {
     last directories.children_of(_, directory) returned listed and listed == children
   }
