@@ -15,6 +15,8 @@ pub const hole = Pointer { block: 0, checksum: 0 }
 pub fn Pointer.is_hole(self) -> Bool { @block == 0 }
 
 pub fn Pointer.load(bytes: [u8], at: Int) -> Pointer {
+  require 0 <= at <= bytes.size - pointer_size
+
   Pointer { block: bytes.load_le32(at), checksum: bytes.load_le32(at + 4) }
 }
 
