@@ -1,7 +1,8 @@
 # Notes
 
 ## Open questions
-None.
+- Should a downgrade go ahead without the parts' notes if the card has room for the parts but not for those? It fails with `full`, since room can be made, but a file that's split without notes can never be joined. So a nearly full card may refuse a downgrade that used to fit.
+- An earlier third-generation driver can make a part inline so that its data and its note together reach into the application's room. Without unknown fields, that takes a file name of over 216 bytes. These drivers give the room back when `set_field` needs it, but the earlier driver's own `set_field` fails with `record_full`. Is that acceptable? The alternative is a block for each part's note.
 
 ## Rules that must always hold
 1. A driver never writes to a card that has a feature it can't safely preserve, and never reads one that it would misread.
@@ -14,6 +15,9 @@ None.
 8. Trouble in saving an index never changes the answer to a question.
 9. Getting rid of something decayed never frees a block that anything else uses.
 10. However full these drivers make a card, any sound file on it can be shortened or removed.
+11. A join gives back, byte for byte, the very file that was split, or it changes nothing, whichever drivers have had the card since.
+12. A join loses no field that an application or an unknown driver put on any part.
+13. With wide sizes on and room on a sound card, a join succeeds exactly when the listing says that the file is ready.
 
 ## Other rules
 - A card holds from 64 KiB to 2 TiB. A file holds 2 bytes short of 4 GiB, or 256 TiB with wide sizes.
@@ -25,7 +29,14 @@ None.
 - A card keeps as many blocks free as its directories take, and five more. If earlier drivers left it fewer than those five, a change only has to leave as many as it found. Shortening can then still fail with `full` until something is removed.
 - A file that's shortened to 512 bytes or less isn't made inline if its directory would have to grow, and the card is too full for that.
 - If the card fails or becomes write-protected partway through a change, the change may have been made. After any other failure, it wasn't.
-- A downgrade needs a free block for each inline file, and room for the records of a split file's parts. If it doesn't fit, it fails with `full` and changes nothing. Indexes stay on.
-- A downgrade splits `film` into `film.001`, `film.002` and so on, of 1 GiB each, or `film~2.001` if a name is taken. A long name is shortened to fit. The first part keeps the fields, and nothing joins the parts again.
+- A downgrade needs a free block for each inline file, and room for the records of a split file's parts, with their notes. If it doesn't fit, it fails with `full` and changes nothing. Indexes stay on.
+- A downgrade splits `film` into `film.001`, `film.002` and so on, of 1 GiB each, or `film~2.001` if a name is taken. A long name is shortened to fit. The first part keeps the fields.
+- Each part gets a note of the file that it came from, and only that makes it a part. It stays one when it's renamed, moved or written to.
+- A note takes none of the application's 768 bytes, used or not. If it doesn't fit in the rest, beside the unknown fields and a wide size, the file is split into ordinary files.
+- A part isn't made inline if that would take any of the application's room.
+- If these drivers split a part, its pieces belong to it alone, so the file that it came from has a part missing for good. If an earlier driver does, the first piece is still that part, and has changed.
+- A part has changed once it's been resized or had bytes written, even to no effect. A `write_at` of no bytes doesn't count.
+- A join puts the file in the given part's directory, under the name that it was split with, and with the first part's present fields. It reads no data and turns no feature on. The root, like any directory, is `not_a_part`.
+- The first generation fails `join` and `split_files` with `unknown_feature`, before it looks at the path or the card.
 - Damage is reported and not repaired, apart from one copy of the header, or an index.
 - A change that never touches a decayed block goes ahead, and leaves it as it is. A rename is one, and so is a cut that keeps all that the block covers.
