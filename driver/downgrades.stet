@@ -10,6 +10,7 @@ import ../storage/views { View }
 import ./directories
 import ./files
 import ./paths
+import ./walks { Visit, Walk }
 
 // A file that was too large, and the paths of the files that now hold its bytes, in order.
 pub data Split { path: Text, parts: List<Text> }
@@ -31,20 +32,10 @@ pub fn downgrade(edit tx: Transaction, target: Generation) -> List<Split> {
   if tx.flags.access_for(target) is :read_write { return splits }
 
   // The walk reads the volume as it was, which stays intact until the commit.
-  var pending: List<(Text, Record)> = [("", tx.root)], visited = Set<u32>()
-  while pending.pop() is some((path, record)) {
-    if visited.has(record.tree.root.block) { fail Error.damaged("a directory is in two places") }
-    visited.add(record.tree.root.block)
-
-    children = directories.children_of(edit tx.view, record)
-    for child in children {
-      if child.kind is :directory and child.size > 0 {
-        pending.push(("{path}/{child.name}", child))
-      }
-    }
-
+  var walk = Walk.new(tx.root)
+  while walk.next(edit tx.view) is some(Visit { path, directory, children }) {
     if children.any(child => obstacle(tx.view, child, target) is not none) {
-      splits.append(rewrite_directory(edit tx, path, record, children, target))
+      splits.append(rewrite_directory(edit tx, path, directory, children, target))
     }
   }
 
