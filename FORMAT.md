@@ -82,3 +82,19 @@ A file's size of 0xFFFFFFFF has always meant "too large for this field", so the 
 
 ## Inline data
 A file of 1 to 512 bytes may have its contents in a field with tag 0x0002, and then has no tree. A driver that doesn't know that field must refuse the volume, since it would read zeros.
+
+## Parts
+A downgrade splits a wide file into parts of 1 GiB, of which the last may be shorter. Each gets a *note*, which is a field with tag 0x0004. It needs no flag, since a driver that doesn't know the field carries it over.
+
+| Offset | Size | Holds |
+|-|-|-|
+| 0 | 8 | The header's sequence number before the downgrade |
+| 8 | 4 | How many files that downgrade had split before this one |
+| 12 | 8 | The whole file's size |
+| 20 | 4 | The part's position in the file, from 0 |
+| 24 | 8 | The part's revision as the split left it |
+| 32 | up to 255 | The whole file's name |
+
+Two parts are of the same file if their notes differ only in position and revision. A part has *changed* unless it has the revision and the size that its note calls for. A note that no split could have written doesn't make a record a part.
+
+A split replaces any note that the file had. It writes none if that would take the format's own fields, wide size included, over 768 bytes, since the other 768 are the application's.

@@ -9,6 +9,7 @@ import ../storage/trees
 import ../storage/views { View }
 import ./directories
 import ./files
+import ./parts { Origin }
 import ./paths
 import ./walks { Visit, Walk }
 
@@ -24,7 +25,7 @@ pub fn downgrade(edit tx: Transaction, target: Generation) -> List<Split> {
     keeps_unknown_flags(old tx.view.generation, old tx.flags, tx.flags)
   }
 
-  claim before rewrite_directory(_, _, directory, children, _) {
+  claim before rewrite_directory(_, _, directory, children, _, _) {
     last directories.children_of(_, directory) returned listed and listed == children
   }
 
@@ -35,7 +36,7 @@ pub fn downgrade(edit tx: Transaction, target: Generation) -> List<Split> {
   var walk = Walk.new(tx.root)
   while walk.next(edit tx.view) is some(Visit { path, directory, children }) {
     if children.any(child => obstacle(tx.view, child, target) is not none) {
-      splits.append(rewrite_directory(edit tx, path, directory, children, target))
+      splits.append(rewrite_directory(edit tx, path, directory, children, target, splits.size))
     }
   }
 
@@ -54,6 +55,7 @@ fn rewrite_directory(
   directory: Record,
   children: [Record],
   target: Generation,
+  earlier_splits: Size,
 ) -> List<Split> {
   proved require not tx.is_root_out
   claim if succeeds { not tx.is_root_out }
@@ -82,10 +84,14 @@ fn rewrite_directory(
         room_needed += least_room_for_parts(tx.view, child)
         tx.ensure_room(room_needed / block_size)
 
-        parts = files.split(edit tx, child)
-        names = part_names(child.name, parts.size, taken)
+        origin = Origin.for_file(tx.view, child, earlier_splits + splits.size)
+        pieces = files.split(edit tx, child)
+        names = part_names(child.name, pieces.size, taken)
         taken.extend(names)
-        for at, name in names { rewritten.push(Record { ..parts[at], name }) }
+        for at, name in names {
+          rewritten.push(parts.with_note(Record { ..pieces[at], name }, origin, at))
+        }
+
         splits.push(Split {
           path: "{path}/{child.name}",
           parts: names.map(name => "{path}/{name}"),

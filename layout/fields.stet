@@ -8,6 +8,7 @@ const heading_size = 4
 
 pub const wide_size_tag: u16 = 0x0001
 pub const inline_data_tag: u16 = 0x0002
+pub const part_tag: u16 = 0x0004
 pub const index_tag: u16 = 0x8001
 
 // Applications get half of the room, so that they can't crowd out the format's own fields.
@@ -41,6 +42,11 @@ pub fn Fields.application_size(self) -> Int {
 pub fn Fields.has_room(self, tag: u16, value_size: Size) -> Bool {
   others = @all.sum(field => if field.tag == tag { 0 } else { field.size() })
   others + heading_size + value_size <= max_fields_size
+}
+
+// Whether one of the format's fields would fit even if the application used all of its own room.
+pub fn Fields.has_spare_room(self, tag: u16, value_size: Size) -> Bool {
+  @has_room(tag, value_size + max(max_application_size - @application_size(), 0))
 }
 
 // Returns false, and changes nothing, if the record has no room for the value.

@@ -10,7 +10,11 @@ pub data Item {
   is_directory: Bool = false,
   contents: Contents = Contents {},
   foreign_fields: List<(u16, List<u8>)> = [],  // Those that none of the three generations knows.
+  part: Part? = none,
 }
+
+// What a part's note says. `file` stands for the file that it came from.
+pub data Part { file: List<u8>, name: Text, position: Int, count: Int, is_changed: Bool = false }
 
 data RawRecord {
   kind: u8,
@@ -74,13 +78,24 @@ fn parse_record(bytes: [u8]) -> RawRecord {
 
 fn RawRecord.field(self, tag: u16) -> List<u8>? { @fields.first_where(field => field.0 == tag)?.1 }
 
+fn RawRecord.part(self) -> Part? {
+  note = try @field(0x0004)
+  Part {
+    file: note[..12],
+    name: note[32..].utf8() else panic("a name isn't UTF-8"),
+    position: note.load_le32(20),
+    count: Int(note.load_le64(12)).ceil_div(1 << 30),
+    is_changed: note.load_le64(24) != @revision,
+  }
+}
+
 fn Audit.visit(edit self, path: Str, record: RawRecord) {
   expect not @items.has(path)
 
-  var item = Item { is_directory: record.kind == 2 }
+  var item = Item { is_directory: record.kind == 2, part: record.part() }
   if item.is_directory { @visit_directory(path, record) } else { item.contents = @contents(record) }
   for (tag, value) in record.fields {
-    if tag is 0x0001 | 0x0002 | 0x8001 { continue }
+    if tag is 0x0001 | 0x0002 | 0x0004 | 0x8001 { continue }
     if tag >= 0x8000 { _ = @leaves(value) }
     item.foreign_fields.push((tag, value))
   }

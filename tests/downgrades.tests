@@ -64,7 +64,8 @@ test "a wide file is split into parts that hold all of its bytes" {
   }
 }
 
-test "a file of over a thousand parts keeps its bytes, under the longest of names" {
+test "a file of over a thousand parts keeps its bytes, under the longest of names"
+    with Card = MemoryCard.new(400) {
   camera = fresh(:second, [:wide_sizes])
   film = "x".repeat(255)
   camera.write(film, "")
@@ -135,7 +136,8 @@ test "a split's memory depends on the card, and not on the sizes of its files" (
 
   part_count = sizes.size * (size >> 30)
   made = count_parts(sizes, name_size) catch hytte.Error(problem) {
-    expect problem is :full and part_count * (32 + name_size) > 80_000
+    note_size = 36 + name_size
+    expect problem is :full and part_count * (32 + name_size + note_size) > 80_000
     return
   }
 

@@ -5,7 +5,7 @@ import random { Rng }
 import hytte/device { Card }
 import ../layout/features { Flags }
 import ../storage/views { View }
-import ./audit { Item, audit }
+import ./audit { Item, Part, audit }
 import ./contents { Contents }
 import ./future
 import ./helpers { names_in, picture }
@@ -36,6 +36,8 @@ fn Model.allows_size(self, size: Int) -> Bool { @is_wide or size <= max_narrow_s
 
 fn parent_of(path: Str) -> Str { path.cut_last('/').0 }
 
+fn name_of(path: Str) -> Str { path[parent_of(path).size + 1..] }
+
 fn Model.can_create(self, path: Str) -> Bool {
   not @items.has(path) and (@items.get(parent_of(path))?.is_directory else false)
 }
@@ -44,18 +46,28 @@ fn Model.is_file(self, path: Str) -> Bool { not (@items.get(path)?.is_directory 
 
 fn Model.item(self, path: Str) -> edit Item { @items.get(path) else panic("{path} is missing") }
 
+fn Model.mark_changed(edit self, path: Str) {
+  if edit @item(path).part is some(part) { part.is_changed = true }
+}
+
 // Returns false if the action should be refused.
 fn Model.apply(edit self, action: Action) -> Bool {
   match action {
     :make_directory(path) if @can_create(path) => @items[path] = Item { is_directory: true }
     :write(path, data) if @can_create(path) => @items[path] = Item { contents: Contents.of(data) }
-    :write(path, data) if @is_file(path) => @item(path).contents = Contents.of(data)
+    :write(path, data) if @is_file(path) => {
+      @item(path).contents = Contents.of(data)
+      @mark_changed(path)
+    }
     :write_at(path, offset, data) if @is_file(path) => if not data.is_empty() {
       if not @allows_size(offset + data.size) { return false }
       @item(path).contents.write(offset, data)
+      @mark_changed(path)
     }
-    :resize(path, size) if @is_file(path) and @allows_size(size) =>
+    :resize(path, size) if @is_file(path) and @allows_size(size) => {
       @item(path).contents.resize(size)
+      @mark_changed(path)
+    }
     :set_field(path, tag, value) if @items.has(path) => {
       @item(path).foreign_fields.retain(field => field.0 != tag)
       if value is some(bytes) { @item(path).foreign_fields.push((tag, bytes)) }
@@ -85,9 +97,14 @@ fn Model.split_wide_files(edit self, splits: [Split]) {
   for split in splits {
     whole = @items.swap_remove(split.path) else panic("it's one of the keys")
     expect split.parts.size == whole.contents.size.ceil_div(1 << 30)
+
+    // The card may call the file anything that it calls no other.
+    file = audit().get(split.parts[0])?.part?.file else panic("a part has no note")
+    expect whole.part?.file != file and @items.all((_, item) => item.part?.file != file)
     for position, path in split.parts {
       expect @can_create(path) and parent_of(path) == parent_of(split.path)
-      @items[path] = Item { contents: whole.contents.gigabyte(position) }
+      part = Part { file, name: name_of(split.path), position, count: split.parts.size }
+      @items[path] = Item { contents: whole.contents.gigabyte(position), part }
     }
 
     @item(split.parts[0]).foreign_fields = whole.foreign_fields

@@ -1,0 +1,61 @@
+// The note on each part of a split file, which says what it's a part of. Every edit carries it over
+// like an unknown field, so it means the same whichever drivers have had the card.
+
+import ../failure { Error }
+import ../layout/fields { part_tag }
+import ../layout/records { Record, is_valid_name }
+import ../storage/trees
+import ../storage/views { View }
+import ./files
+
+const number_at = 8
+const size_at = 12
+const position_at = 20
+const revision_at = 24
+const name_at = 32
+
+pub type WideSize = Int where 0xffff_ffff <= it <= trees.max_size
+
+// A file that was split. No two on a card have the same `sequence` and `number`.
+pub data Origin {
+  sequence: u64,  // Of the header that the downgrade found.
+  number: u32,    // How many files that downgrade had split before this one.
+  size: WideSize,
+  name: Text,
+}
+
+// `revision` is the part's own, as the split left it.
+pub data Note { origin: Origin, position: u32, revision: u64 }
+
+// Returns none if the file's unknown fields leave no room for a note. Its wide size counts too,
+// since its first part may grow wide again.
+pub fn Origin.for_file(view: View, file: Record, number: Size) -> Origin? {
+  if not file.fields.has_spare_room(part_tag, name_at + file.name.size) { return none }
+
+  size = files.size_of(view, file) else fail Error.too_large
+  Origin { sequence: view.header.sequence, number: u32(number), size, name: file.name }
+}
+
+// Makes a piece of a file into a part of that file alone, or with no origin, an ordinary file.
+pub fn with_note(take piece: Record, origin: Origin?, position: Size) -> Record {
+  match origin {
+    none => piece.fields.remove(part_tag)
+    some(file) => {
+      note = Note { origin: file, position: u32(position), revision: piece.revision }
+      if not piece.fields.set(part_tag, note.encode()) { panic("Origin.for_file found room") }
+    }
+  }
+
+  piece
+}
+
+fn Note.encode(self) -> List<u8> {
+  var bytes = List.filled(name_at, u8(0))
+  bytes.store_le64(0, @origin.sequence)
+  bytes.store_le32(number_at, @origin.number)
+  bytes.store_le64(size_at, u64(@origin.size))
+  bytes.store_le32(position_at, @position)
+  bytes.store_le64(revision_at, @revision)
+  bytes.extend(@origin.name)
+  bytes
+}
