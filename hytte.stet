@@ -270,7 +270,7 @@ pub fn Volume.set_field(self, path: Str, tag: ApplicationTag, value: [u8]?) fail
 
   @edit_record(path, (edit tx, edit record) => {
     tx.allow_change_to(tag)
-    record.fields.set_for_application(tag, value)
+    files.set_field(edit tx, edit record, tag, value)
   })
 }
 

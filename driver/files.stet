@@ -3,7 +3,7 @@
 import ../device { Card }
 import ../failure { Error }
 import ../layout/features { Feature, Flags }
-import ../layout/fields { Fields, inline_data_tag, wide_size_tag }
+import ../layout/fields { ApplicationTag, Fields, inline_data_tag, part_tag, wide_size_tag }
 import ../layout/records { Record, keeps_unknown_fields, shows_changes }
 import ../storage/transactions { Transaction, keeps_its_header }
 import ../storage/trees
@@ -96,6 +96,28 @@ fn fits_inline(view: View, record: Record, size: Int) -> Bool {
   view.supports(:inline_data)
     and 1 <= size <= max_inline_size
     and record.fields.has_room(inline_data_tag, size)
+    and not would_crowd_application(record, size)
+}
+
+// Inline data and a part's note each fit in the format's half of a record, but not always together.
+// Data that's already inline may stay, since shortening a file mustn't need a block.
+fn would_crowd_application(record: Record, inline_size: Size) -> Bool {
+  has_note(record)
+    and inline_size > (record.fields.get(inline_data_tag)?.size else 0)
+    and not record.fields.has_spare_room(inline_data_tag, inline_size)
+}
+
+fn has_note(record: Record) -> Bool { record.fields.get(part_tag) is not none }
+
+pub fn set_field(edit tx: Transaction, edit record: Record, tag: ApplicationTag, value: [u8]?) {
+  // A driver from before there were notes may have made a part inline in the application's room.
+  is_crowded = value is some(bytes) and not record.fields.has_room(tag, bytes.size)
+  if is_crowded and has_note(record) and inline_data(tx.view, record) is not none {
+    move_out_of_line(edit tx, edit record)
+    record.mark_changed()
+  }
+
+  record.fields.set_for_application(tag, value)
 }
 
 // The file's contents, if they're in its record.
