@@ -6,6 +6,7 @@ import ./device { Card }
 import ./driver/directories { Directory }
 import ./driver/downgrades
 import ./driver/files
+import ./driver/joins
 import ./driver/paths
 import ./driver/trails { Trail }
 import ./failure
@@ -55,6 +56,8 @@ pub type Feature = features.Feature
 pub type Access = features.Access
 pub type ApplicationTag = fields.ApplicationTag
 pub type Split = downgrades.Split
+pub type SplitFile = joins.SplitFile
+pub type Readiness = joins.Readiness
 pub type Error = failure.Error
 
 pub type Kind =
@@ -143,6 +146,16 @@ pub fn Volume.downgrade(self, target: Generation) -> List<Split> fails Error use
   var splits = List<Split>()
   @change((edit tx) => splits = downgrades.downgrade(edit tx, target))
   splits
+}
+
+// Surveys the whole card, and gives an entry for each split file in each directory that holds any
+// of its parts. They're in the order of their first parts' paths.
+pub fn Volume.split_files(self) -> List<SplitFile> fails Error uses Card {
+  claim never uses Card.write
+
+  if not @generation.knows(:wide_sizes) { fail :unknown_feature }
+  var view = View.open(@generation)
+  joins.survey(edit view)
 }
 
 // What this driver makes of a directory's index. Asking doesn't rebuild it.

@@ -27,6 +27,8 @@ pub data Origin {
 // `revision` is the part's own, as the split left it.
 pub data Note { origin: Origin, position: u32, revision: u64 }
 
+pub data Part { record: Record, note: Note }
+
 // Returns none if the file's unknown fields leave no room for a note. Its wide size counts too,
 // since its first part may grow wide again.
 pub fn Origin.for_file(view: View, file: Record, number: Size) -> Origin? {
@@ -34,6 +36,19 @@ pub fn Origin.for_file(view: View, file: Record, number: Size) -> Origin? {
 
   size = files.size_of(view, file) else fail Error.too_large
   Origin { sequence: view.header.sequence, number: u32(number), size, name: file.name }
+}
+
+pub fn Origin.part_count(self) -> Size { @size.ceil_div(trees.part_size) }
+
+pub fn Part.of(record: Record) -> Part? {
+  note = try Note.decode(try record.fields.get(part_tag))
+  if record.kind is :file { Part { record, note } } else { none }
+}
+
+// Every driver raises a file's revision when it resizes it or writes to it.
+pub fn Part.has_changed(self) -> Bool {
+  size_at_split = min(trees.part_size, @note.origin.size - @note.position * trees.part_size)
+  @record.revision != @note.revision or @record.size != size_at_split
 }
 
 // Makes a piece of a file into a part of that file alone, or with no origin, an ordinary file.
@@ -58,4 +73,19 @@ fn Note.encode(self) -> List<u8> {
   bytes.store_le64(revision_at, @revision)
   bytes.extend(@origin.name)
   bytes
+}
+
+// Returns none for a note that no split could have written.
+fn Note.decode(bytes: [u8]) -> Note? {
+  name = try (try bytes.slice(name_at, bytes.size)).utf8()
+  origin = Origin {
+    sequence: bytes.load_le64(0),
+    number: bytes.load_le32(number_at),
+    size: try WideSize.of(bytes.load_le64(size_at)),
+    name,
+  }
+
+  position = bytes.load_le32(position_at)
+  if not is_valid_name(name) or position >= origin.part_count() { return none }
+  Note { origin, position, revision: bytes.load_le64(revision_at) }
 }

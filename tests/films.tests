@@ -18,3 +18,9 @@ pub fn camera_with_film(name: Str = "film") -> Volume {
   write_film(camera, "jul/{name}")
   camera
 }
+
+// Returns the frame, once the camera has written the film as "jul/film" and split it.
+pub fn frame_with_parts() -> Volume {
+  _ = camera_with_film().downgrade(:first)
+  hytte.mount(:first)
+}
