@@ -244,6 +244,36 @@ fn deal_out(edit tx: Transaction, tree: Tree, position: Int, edit parts: [Part])
   }
 }
 
+// Undoes `split`. It reads nothing, and only adds the blocks that lead down to the parts.
+pub fn join(edit tx: Transaction, parts: [Tree]) -> Tree {
+  require 1 <= parts.size <= max_size / part_size
+
+  if parts.any(part => part.height > part_height) { fail Error.damaged("a part is too tall") }
+
+  var level = copy parts
+  for height in part_height + 1..=max_height {
+    level = level.chunks(fanout).map(children => tie(edit tx, children, height))
+  }
+
+  level[0]
+}
+
+// Puts trees side by side under a node of this height, unless only the first has any blocks.
+fn tie(edit tx: Transaction, children: [Tree], height: Height) -> Tree {
+  require 1 <= children.size <= fanout
+
+  if children[1..].all(tree => tree.root.is_hole()) { return children[0] }
+
+  var node = blocks.zeros(1)
+  for slot in 0..children.size {
+    var lower = children[slot]
+    while lower.height < height - 1 { raise(edit tx, edit lower) }
+    lower.root.store(edit node, slot * pointer_size)
+  }
+
+  Tree { root: tx.add_block(node), height }
+}
+
 // How many blocks a tree with no holes takes up, if this many of them hold data.
 pub fn blocks_needed(data_blocks: Size) -> Int {
   var total: Int = data_blocks, level: Int = data_blocks

@@ -69,6 +69,24 @@ test "a tree that's cut back takes no more blocks than it needs" {
   expect View.open(:first).header.used_blocks == blocks_needed(kept)
 }
 
+test "a tree that's split and joined is as it was, and takes the same room" (chosen: u8) {
+  offsets = [0, 4096, 1 << 21, 1 << 30, (1 << 39) - 1, 1 << 39, (1 << 39) + (1 << 30), max_size - 1]
+  var tx = begin(), tree = Tree {}
+  for at, offset in offsets {
+    if ((chosen >> at) & 1) == 1 { write(edit tx, edit tree, offset, [u8(at + 1)]) }
+  }
+
+  before = offsets.map(offset => bytes_at(edit tx.view, tree, offset, 1))
+  tx.commit()
+  tx = Transaction.begin(:first)
+  used = tx.view.header.used_blocks
+  parts = split(edit tx, tree, max_size)
+  joined = join(edit tx, parts.map(part => part.tree))
+  expect offsets.map(offset => bytes_at(edit tx.view, joined, offset, 1)) == before
+  tx.commit()
+  expect View.open(:first).header.used_blocks == used
+}
+
 test blocks_needed {
   0   => 0
   1   => 1
