@@ -20,6 +20,10 @@ pub type Error =
   | over_max_bytes
   | not_empty
   | record_full
+  | not_a_part
+  | part_missing
+  | part_changed
+  | field_would_be_lost
 
 Error is Shown {
   fn text(self) -> Text {
@@ -43,6 +47,10 @@ Error is Shown {
       :over_max_bytes => "the file is larger than max_bytes"
       :not_empty => "the directory isn't empty"
       :record_full => "the record has no room for that field"
+      :not_a_part => "the path doesn't lead to a part of a split file"
+      :part_missing => "one of the file's parts isn't in that directory"
+      :part_changed => "one of the file's parts has changed since it was split"
+      :field_would_be_lost => "a part other than the first has a field that would be lost"
     }
   }
 }

@@ -44,9 +44,9 @@ claim never uses Directory.open except [
 claim never uses Transaction.check_in_root except [Trail.save, paths.edit_record]
 
 // `Directory.replace` makes a record keep its unknown fields and its revision. These are the only
-// ways round it, and a rename and a downgrade have claims of their own.
+// ways round it, and a rename, a downgrade and a join have claims of their own.
 claim never uses Directory.remove except [Directory.replace, Volume.remove, Volume.rename]
-claim never uses Directory.replace_all except [downgrades.rewrite_directory]
+claim never uses Directory.replace_all except [downgrades.rewrite_directory, joins.join]
 
 // No other call may change a field that the driver doesn't know.
 claim never uses Transaction.allow_change_to except [Volume.set_field]
@@ -146,6 +146,18 @@ pub fn Volume.downgrade(self, target: Generation) -> List<Split> fails Error use
   var splits = List<Split>()
   @change((edit tx) => splits = downgrades.downgrade(edit tx, target))
   splits
+}
+
+// Given any part of a split file, replaces the parts in its directory with the whole file, all or
+// nothing, and returns the file's path. It needs wide sizes to be on, and copies no data.
+pub fn Volume.join(self, path: Str) -> Text fails Error uses Card {
+  claim before Card.write(_, _) { @may_write() }
+
+  if not @generation.knows(:wide_sizes) { fail :unknown_feature }
+  names = paths.parse(path)
+  var joined = ""
+  @change((edit tx) => joined = joins.join(edit tx, names))
+  joined
 }
 
 // Surveys the whole card, and gives an entry for each split file in each directory that holds any

@@ -137,7 +137,7 @@ pub fn move_out_of_line(edit tx: Transaction, edit record: Record) {
   record.fields.remove(inline_data_tag)
 }
 
-fn set_size(view: View, edit record: Record, size: Int) {
+pub fn set_size(view: View, edit record: Record, size: Int) {
   claim keeps_unknown_fields(view.generation, old record, record)
 
   is_wide = view.supports(:wide_sizes)
