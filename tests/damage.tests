@@ -195,3 +195,32 @@ test "a card that breaks the format's rules never makes a driver panic" (seed: u
     }
   }
 }
+
+test "forged parts never make a listing or a join panic" (seed: u32) {
+  set_time_limit(120s)
+  var sample = sample_card(), rng = random.new(seed)
+  root = with Card = edit sample {
+    _ = hytte.mount(:third).downgrade(:first)
+    hytte.mount(:third).enable(:wide_sizes)
+    headers.read(:third).header.root.tree.root
+  }
+
+  for _ in 0..20 {
+    var card = copy sample
+    edit bytes = card.blocks.get(root.block) else panic("it holds the parts' records")
+    for _ in 0..=rng.below(2) {
+      bytes[2 + rng.below(bytes.load_le16(0))] = [u8(0), 1, 3, 0xff][rng.below(4)]
+    }
+
+    force_checksum(edit bytes, root.checksum)
+    with Card = edit card {
+      laptop = hytte.mount(:third)
+
+      // As for any call, the card fails the read if a forged pointer leads off it.
+      _ = laptop.split_files() catch :damaged(_) | :card_failed { [] }
+      for number in 1..=5 {
+        _ = laptop.join("film.00{number}") catch _ { "" }
+      }
+    }
+  }
+}

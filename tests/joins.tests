@@ -1,10 +1,15 @@
 // Joining a split file again.
 
 import hytte { Readiness, SplitFile }
+import random
 import hytte/device { Card }
+import ../driver/files
+import ../driver/paths
+import ../storage/transactions { Transaction }
 import ./audit { audit }
 import ./films { camera_with_film, frame_with_parts, write_film }
-import ./helpers { fresh, make_album, names_in, photo, picture, used_blocks }
+import ./future
+import ./helpers { fill_card, fresh, make_album, names_in, photo, picture, used_blocks }
 import ./test_card { TestCard }
 
 with Card = TestCard { size: 2000 }
@@ -17,9 +22,9 @@ fn join(path: Str) -> Text {
 
 // Each entry's path, how many of its five parts are there, and whether it's ready.
 fn listing() -> List<(Text, Int, Readiness)> {
-  files = hytte.mount(:third).split_files()
-  expect files.all(file => file.part_count == 5)
-  files.map(file => (file.path, Int(file.parts.size), file.readiness))
+  entries = hytte.mount(:third).split_files()
+  expect entries.all(file => file.part_count == 5)
+  entries.map(file => (file.path, Int(file.parts.size), file.readiness))
 }
 
 test "a film is joined once wide sizes are on, and can be split and joined again" {
@@ -145,4 +150,110 @@ test "a join first fails as any change does" {
   expect join("old/film.001") fails :missing
   expect join("jul/film.001/x") fails :not_a_directory
   expect join("//jul//film.001/") == "/jul/film"
+}
+
+test "a join copies no data, and is whole or not made at all wherever the power is cut" {
+  set_time_limit(120s)
+  var start = TestCard { size: 1100 }, rng = random.new(1)
+  (whole, split) = with Card = edit start {
+    camera = camera_with_film()
+    for at in 0..4 {
+      camera.write_at("jul/film", at << 30, List.filled(1 << 20, u8(7)))
+    }
+
+    before = audit()
+    _ = camera.downgrade(:first)
+    camera.enable(:wide_sizes)
+    expect 1096 - used_blocks() < 60
+    (before, audit())
+  }
+
+  start.reset_counts()
+  var requests = 0, is_done = false
+  while not is_done {
+    for _ in 0..8 {
+      var card = TestCard { ..start, requests_left: requests }
+      is_done = with Card = edit card {
+        (hytte.mount(:third).join("jul/film.001") == "/jul/film") catch :card_failed { false }
+      }
+
+      expect card.blocks_read + card.blocks_written < 50
+      card.pull_out(edit rng)
+      with Card = edit card {
+        (items, entries) = (audit(), listing())
+        expect (items == whole and entries == [])
+          or (items == split and entries == [("/jul/film", 5, :ready)] and not is_done)
+      }
+    }
+
+    requests += 1
+  }
+
+  expect requests > 5
+}
+
+test "on a full card, a join only needs room for the blocks that tie its parts together"
+    with Card = TestCard { size: 80 } {
+  camera = camera_with_film()
+  camera.write("jul/padded", "start")
+  camera.resize("jul/padded", (1 << 32) - 1)
+  make_album(camera, "album", 30)
+  before = audit()
+  _ = camera.downgrade(:first)
+  fill_card(camera)
+
+  split = audit()
+  expect join("jul/film.001") fails :full
+  expect audit() == split and join("jul/padded.004") == "/jul/padded"
+  camera.remove("filler")
+  expect join("jul/film.001") == "/jul/film" and audit() == before
+}
+
+test "the file gets its first part's unknown fields, even if they fill the record" {
+  camera = camera_with_film()
+  future.add_field("jul/film", 0x9000, "thumb")
+  _ = camera.downgrade(:first)
+  future.add_field("jul/film.001", 0x0003, picture(1, 1467))
+  expect camera.set_field("jul/film.001", 0x4000, "Jul!") fails :record_full
+
+  fields = audit().get("/jul/film.001")?.foreign_fields
+  expect join("jul/film.002") == "/jul/film" and audit().get("/jul/film")?.foreign_fields == fields
+}
+
+// Returns the camera, once it has made the film's second part wide.
+fn camera_with_wide_part() -> hytte.Volume {
+  camera = camera_with_film()
+  _ = camera.downgrade(:first)
+  camera.enable(:wide_sizes)
+  camera.write_at("jul/film.002", 1 << 32, "more")
+  camera
+}
+
+test "the pieces of a part belong to it alone, and join into an ordinary file" {
+  camera = camera_with_wide_part()
+  contents = audit().get("/jul/film.002")?.contents
+  _ = camera.downgrade(:first)
+  expect listing() == [("/jul/film", 4, :part_missing), ("/jul/film.002", 5, :ready)]
+  expect join("jul/film.002.001") == "/jul/film.002"
+  expect audit().get("/jul/film.002")?.contents == contents
+  expect listing() == [("/jul/film", 4, :part_missing)]
+}
+
+// Splits a file as the drivers did before there were notes.
+fn split_without_notes(path: Str) {
+  var tx = Transaction.begin(:second)
+  file = paths.detach(edit tx, paths.parse(path))
+  for at, piece in files.split(edit tx, file) {
+    paths.attach(edit tx, paths.parse("{path}.00{at + 1}"), piece)
+  }
+
+  tx.commit()
+}
+
+test "an earlier driver's split makes no parts, and changes the part that it splits" {
+  write_film(camera_with_wide_part(), "jul/other")
+  for path in ["jul/film.002", "jul/other"] { split_without_notes(path) }
+  expect listing() == [("/jul/film", 5, :part_changed)]
+  expect join("jul/film.002.001") fails :part_changed
+  expect join(each("jul/film.002.002", "jul/other.001")) fails :not_a_part
 }
