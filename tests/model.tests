@@ -1,6 +1,6 @@
 // The three generations take turns with one card, and have to agree with a plain map of paths.
 
-import hytte { Generation, Split, Volume }
+import hytte { Error, Generation, Readiness, Split, SplitFile, Volume }
 import random { Rng }
 import hytte/device { Card }
 import ../layout/features { Flags }
@@ -24,7 +24,12 @@ type Action =
   | rename(from: Text, to: Text)
   | remove(Text)
 
-type Model { items: Map<Text, Item>, is_wide: Bool = false, is_inline: Bool = false }
+type Model {
+  items: Map<Text, Item>,
+  is_wide: Bool = false,
+  is_inline: Bool = false,
+  as_split: Map<List<u8>, Contents> = Map(),  // What each file held when it was split.
+}
 
 fn Model.may_read(self, generation: Generation) -> Bool { generation is :third or not @is_inline }
 
@@ -101,6 +106,7 @@ fn Model.split_wide_files(edit self, splits: [Split]) {
     // The card may call the file anything that it calls no other.
     file = audit().get(split.parts[0])?.part?.file else panic("a part has no note")
     expect whole.part?.file != file and @items.all((_, item) => item.part?.file != file)
+    @as_split[file] = whole.contents
     for position, path in split.parts {
       expect @can_create(path) and parent_of(path) == parent_of(split.path)
       part = Part { file, name: name_of(split.path), position, count: split.parts.size }
@@ -109,6 +115,62 @@ fn Model.split_wide_files(edit self, splits: [Split]) {
 
     @item(split.parts[0]).foreign_fields = whole.foreign_fields
   }
+}
+
+// What this path's directory holds of the file that it's a part of.
+fn Model.entry_for(self, path: Str) -> SplitFile? {
+  part = try @item(path).part
+  target = "{parent_of(path)}/{part.name}"
+  parts = @items.keys()
+    .filter(other => parent_of(other) == parent_of(path) and @item(other).part?.file == part.file)
+    .sorted_by(other => @item(other).part?.position else panic("it's a part"))
+
+  readiness: Readiness = if parts.size < part.count {
+    :part_missing
+  } else if parts.any(other => @item(other).part?.is_changed == true) {
+    :part_changed
+  } else if parts[1..].any(other => @item(other).foreign_fields != []) {
+    :field_would_be_lost
+  } else if @items.has(target) and not parts.has(target) {
+    :name_taken
+  } else {
+    :ready
+  }
+
+  SplitFile { path: target, parts, part_count: part.count, readiness }
+}
+
+fn Model.split_files(self) -> List<SplitFile> {
+  @items.keys().sorted().filter_map(path => {
+    entry = try @entry_for(path)
+    if entry.parts[0] == path { some(entry) } else { none }
+  })
+}
+
+type Outcome = joined(Text) | refused(Error)
+
+fn Model.join(edit self, generation: Generation, path: Str) -> Outcome {
+  if generation is :first { return :refused(:unknown_feature) }
+  if not @may_read(generation) { return :refused(:refused) }
+
+  entry = @entry_for(path) else return :refused(:not_a_part)
+  match entry.readiness {
+    :part_missing => return :refused(:part_missing)
+    :part_changed => return :refused(:part_changed)
+    :field_would_be_lost => return :refused(:field_would_be_lost)
+    :name_taken => return :refused(:exists)
+    :ready => if not @is_wide { return :refused(:too_large) }
+  }
+
+  file = @item(path).part?.file else panic("it has an entry")
+  whole = Item {
+    contents: @as_split.swap_remove(file) else panic("it was split"),
+    foreign_fields: @item(entry.parts[0]).foreign_fields,
+  }
+
+  @items.retain((other, _) => not entry.parts.has(other))
+  @items[entry.path] = whole
+  :joined(entry.path)
 }
 
 fn perform(volume: Volume, action: Action) {
@@ -156,8 +218,7 @@ fn some_position(edit rng: Rng) -> Size {
   ([1, 4, 4, 5][rng.below(4)] << 30) - [0, 1, 2, 3, 5000][rng.below(5)]
 }
 
-fn some_action(model: Model, edit rng: Rng) -> Action {
-  path = some_path(model, edit rng)
+fn some_action(model: Model, path: Str, edit rng: Rng) -> Action {
   seed = rng.below(256)
   data = picture(seed, some_size(edit rng))
   match rng.below(14) {
@@ -254,7 +315,8 @@ test "three generations that share a card agree with a plain map" (seed: u32) {
     if rng.below(8) == 0 { change_features(edit model, edit rng) }
     if rng.below(12) == 0 { add_future_field(edit model, edit rng) }
 
-    action = some_action(model, edit rng)
+    path = some_path(model, edit rng)
+    action = some_action(model, path, edit rng)
     writer = volumes[rng.below(3)]
     if model.may_write(writer.generation) {
       expect is_accepted(writer, action) == model.apply(action)
@@ -278,4 +340,46 @@ test "three generations that share a card agree with a plain map" (seed: u32) {
   model.split_wide_files(volumes[2].downgrade(:first))
   expect audit() == model.items
   expect View.open(:first).header.flags == Flags { optional: 0x8000_0003 }
+}
+
+// Mostly moves parts among a few names, so that they scatter, meet again and take each other's.
+fn some_action_on_parts(model: Model, path: Str, edit rng: Rng) -> Action {
+  film = "{["", "/a"][rng.below(2)]}/{["film", "film.001", "z"][rng.below(3)]}"
+  match rng.below(12) {
+    0 => some_action(model, path, edit rng)
+    1 => :write(film, picture(rng.below(256), some_size(edit rng)))
+    2..=4 => :write_at(film, ((1 + rng.below(5)) << 30) - 2, picture(rng.below(256), 3))
+    5 => :set_field(path, 0x4000, if rng.below(3) == 0 { picture(1, 9) } else { none })
+    6 => :remove(film)
+    7 => :rename(path, film)
+    8 | 9 => :rename(path, "{parent_of(path)}/{rng.below(99)}")
+    else => :rename(film, "{["", "/a"][rng.below(2)]}/{rng.below(99)}")
+  }
+}
+
+test "listings and joins agree with the plain map, as parts are moved and edited" (seed: u32) {
+  set_time_limit(120s)
+  hytte.format(:second, [:directory_indexes])
+  volumes = Generation.all.map(generation => hytte.mount(generation))
+  volumes[0].make_directory("a")
+  for path in ["film", "a/film"] { volumes[0].write(path, path) }
+  var rng = random.new(seed), model = Model { items: audit() }
+
+  for step in 1..=200 {
+    if rng.below(3) == 0 { change_features(edit model, edit rng) }
+    if rng.below(40) == 0 { add_future_field(edit model, edit rng) }
+
+    volume = volumes[rng.below(3)]
+    path = copy rng.choice(model.items.keys().filter(key => key != "")) else break
+    if rng.below(4) == 0 {
+      outcome = Outcome.joined(volume.join(path)) catch problem { :refused(problem) }
+      expect outcome == model.join(volume.generation, path)
+    } else if model.may_write(volume.generation) {
+      action = some_action_on_parts(model, path, edit rng)
+      expect is_accepted(volume, action) == model.apply(action)
+    }
+
+    expect volumes[2].split_files() == model.split_files()
+    if step % 20 == 0 { expect audit() == model.items }
+  }
 }
