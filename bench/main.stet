@@ -66,6 +66,11 @@ fn time_a_large_film() {
   camera.resize("film", 1 << 48)
   time("pad it to 256 TiB, and split it", () => _ = camera.downgrade(:first))
   confirm(hytte.mount(:first).read_at("film.000005", 0, chunk_size) == chunk)
+
+  time("list its parts", () => confirm(camera.split_files()[0].parts.size == (1 << 18)))
+  camera.enable(:wide_sizes)
+  time("join them", () => confirm(camera.join("film.000005") == "/film"))
+  confirm(camera.read_at("film", film_size - chunk_size, chunk_size) == chunk)
 }
 
 fn confirm(is_right: Bool) {
