@@ -3,7 +3,8 @@
 import ../device { Card, block_size }
 import ../failure { Error }
 import ../layout/features { Feature, Generation, can_preserve, keeps_unknown_flags }
-import ../layout/records { Record, keeps_unknown_fields, max_name_size }
+import ../layout/fields { part_tag }
+import ../layout/records { Record, keeps_other_unknown_fields, keeps_unknown_fields, max_name_size }
 import ../storage/transactions { Transaction, keeps_its_header }
 import ../storage/trees
 import ../storage/views { View }
@@ -104,14 +105,17 @@ fn rewrite_directory(
   splits
 }
 
-// A directory's record isn't touched. A file keeps its unknown fields, and its name unless it's
-// wide.
+// A directory's record isn't touched. A file keeps its unknown fields, and unless it's wide, its
+// name and any note too.
 spec fn is_carried_into(all: [Record], child: Record, generation: Generation) -> Bool {
   any record in all {
     record == child
       or (child.kind is :file
-        and keeps_unknown_fields(generation, child, record)
-        and (record.name == child.name or child.size == 0xffff_ffff))
+        and if child.size == 0xffff_ffff {
+          keeps_other_unknown_fields(generation, part_tag, child, record)
+        } else {
+          keeps_unknown_fields(generation, child, record) and record.name == child.name
+        })
   }
 }
 

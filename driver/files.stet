@@ -4,7 +4,7 @@ import ../device { Card }
 import ../failure { Error }
 import ../layout/features { Feature, Flags }
 import ../layout/fields { ApplicationTag, Fields, inline_data_tag, part_tag, wide_size_tag }
-import ../layout/records { Record, keeps_unknown_fields, shows_changes }
+import ../layout/records { Record, keeps_other_unknown_fields, keeps_unknown_fields, shows_changes }
 import ../storage/transactions { Transaction, keeps_its_header }
 import ../storage/trees
 import ../storage/views { View }
@@ -110,6 +110,16 @@ fn would_crowd_application(record: Record, inline_size: Size) -> Bool {
 fn has_note(record: Record) -> Bool { record.fields.get(part_tag) is not none }
 
 pub fn set_field(edit tx: Transaction, edit record: Record, tag: ApplicationTag, value: [u8]?) {
+  claim keeps_other_unknown_fields(old tx.view.generation, tag, old record, record)
+  claim if succeeds {
+    shows_changes(old record, record) and record.fields.get(tag) == value
+  }
+
+  claim before Card.write(_, _) { keeps_its_header() }
+  claim if not has_note(old record) or (old record).fields.get(inline_data_tag) is none {
+    record.fields.without(tag) == (old record).fields.without(tag)
+  }
+
   // A driver from before there were notes may have made a part inline in the application's room.
   is_crowded = value is some(bytes) and not record.fields.has_room(tag, bytes.size)
   if is_crowded and has_note(record) and inline_data(tx.view, record) is not none {

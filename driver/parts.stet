@@ -2,8 +2,9 @@
 // like an unknown field, so it means the same whichever drivers have had the card.
 
 import ../failure { Error }
+import ../layout/features { Generation }
 import ../layout/fields { part_tag }
-import ../layout/records { Record, is_valid_name }
+import ../layout/records { Record, is_valid_name, keeps_other_unknown_fields }
 import ../storage/trees
 import ../storage/views { View }
 import ./files
@@ -53,6 +54,13 @@ pub fn Part.has_changed(self) -> Bool {
 
 // Makes a piece of a file into a part of that file alone, or with no origin, an ordinary file.
 pub fn with_note(take piece: Record, origin: Origin?, position: Size) -> Record {
+  claim result.fields.without(part_tag) == (old piece).fields.without(part_tag)
+  claim every generation: Generation {
+    keeps_other_unknown_fields(generation, part_tag, old piece, result)
+  } by {
+    fields.change_spares_other_unknown((old piece).fields, result.fields, part_tag)
+  }
+
   match origin {
     none => piece.fields.remove(part_tag)
     some(file) => {

@@ -79,6 +79,11 @@ pub fn Fields.remove(edit self, tag: u16) {
 pub fn Fields.set_for_application(edit self, tag: ApplicationTag, value: [u8]?) {
   claim @without(tag) == (old self).without(tag)
   claim if succeeds { @get(tag) == value }
+  claim every generation: Generation {
+    @unknown_besides(generation, tag) == (old self).unknown_besides(generation, tag)
+  } by {
+    change_spares_other_unknown(old self, self, tag)
+  }
 
   bytes = value else return @remove(tag)
   if not @set(tag, bytes) or @application_size() > max_application_size { fail Error.record_full }
@@ -86,9 +91,14 @@ pub fn Fields.set_for_application(edit self, tag: ApplicationTag, value: [u8]?) 
 
 pub spec fn Fields.without(self, tag: u16) -> [Field] { @all.filter(field => field.tag != tag) }
 
-// The fields that a generation has to carry over, in order.
+// The fields that a generation's edits have to carry over, in order. A part's note is always one,
+// since only a split or a join may touch it.
 pub spec fn Fields.unknown_to(self, generation: Generation) -> [Field] {
   @all.filter(field => not is_known(field.tag, generation))
+}
+
+pub spec fn Fields.unknown_besides(self, generation: Generation, tag: u16) -> [Field] {
+  @unknown_to(generation).filter(field => field.tag != tag)
 }
 
 spec fn is_known(tag: u16, generation: Generation) -> Bool {
@@ -106,6 +116,23 @@ proof fn removal_spares_unknown(all: [Field], tag: u16, generation: Generation) 
   }
 
   if all.size > 0 { removal_spares_unknown(all[..all.size - 1], tag, generation) }
+}
+
+pub proof fn change_spares_other_unknown(before: Fields, after: Fields, tag: u16) {
+  require after.without(tag) == before.without(tag)
+  claim every generation: Generation {
+    after.unknown_besides(generation, tag) == before.unknown_besides(generation, tag)
+  } by {
+    filters_commute(before.all, tag, generation)
+    filters_commute(after.all, tag, generation)
+  }
+}
+
+proof fn filters_commute(all: [Field], tag: u16, generation: Generation) {
+  claim all.filter(field => field.tag != tag).filter(field => not is_known(field.tag, generation))
+    == all.filter(field => not is_known(field.tag, generation)).filter(field => field.tag != tag)
+
+  if all.size > 0 { filters_commute(all[..all.size - 1], tag, generation) }
 }
 
 pub proof fn removal_spares_other_tags(all: [Field], removed: u16, tag: u16) {

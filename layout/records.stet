@@ -130,6 +130,15 @@ pub spec fn keeps_unknown_fields(generation: Generation, before: Record, after: 
   after.fields.unknown_to(generation) == before.fields.unknown_to(generation)
 }
 
+pub spec fn keeps_other_unknown_fields(
+  generation: Generation,
+  tag: u16,
+  before: Record,
+  after: Record,
+) -> Bool {
+  after.fields.unknown_besides(generation, tag) == before.fields.unknown_besides(generation, tag)
+}
+
 // What any record has to be to take another's place. `caller_tag` names a field that the
 // application has asked to change.
 pub spec fn may_follow(
@@ -141,7 +150,7 @@ pub spec fn may_follow(
   after.kind == before.kind
     and shows_changes(before, after)
     and (keeps_unknown_fields(generation, before, after)
-      or (caller_tag is some(tag) and after.fields.without(tag) == before.fields.without(tag)))
+      or (caller_tag is some(tag) and keeps_other_unknown_fields(generation, tag, before, after)))
 }
 
 // The revision never falls, and only stays the same if the contents do.
