@@ -3,8 +3,8 @@
 
 import ../failure { Error }
 import ../layout/features { Generation }
-import ../layout/fields { part_tag }
-import ../layout/records { Record, is_valid_name, keeps_other_unknown_fields }
+import ../layout/fields { ApplicationTag, part_tag }
+import ../layout/records { Record, is_valid_name, keeps_other_unknown_fields, may_follow }
 import ../storage/trees
 import ../storage/views { View }
 import ./files
@@ -48,8 +48,42 @@ pub fn Part.of(record: Record) -> Part? {
 
 // Every driver raises a file's revision when it resizes it or writes to it.
 pub fn Part.has_changed(self) -> Bool {
+  claim result == not @is_as_split()
+
   size_at_split = min(trees.part_size, @note.origin.size - @note.position * trees.part_size)
   @record.revision != @note.revision or @record.size != size_at_split
+}
+
+// The part has the revision that the split gave it, and ends where the next begins or the file
+// ends.
+pub spec fn Part.is_as_split(self) -> Bool {
+  start = @note.position * (1 << 30)
+  @record.revision == @note.revision
+    and start + @record.size == min(start + (1 << 30), @note.origin.size)
+}
+
+// Whatever record an edit puts in a part's place, it's the same part. It only passes as unchanged
+// if it did before, and has the very same blocks.
+pub proof fn edit_never_hides_a_change(
+  generation: Generation,
+  caller_tag: ApplicationTag?,
+  part: Part,
+  after: Record,
+) {
+  require Part.of(part.record) == some(part) and part.note.revision <= part.record.revision
+  require may_follow(generation, caller_tag, part.record, after)
+  claim Part.of(after) == some(Part { ..part, record: after })
+  claim part.note.revision <= after.revision
+  claim if Part { ..part, record: after }.is_as_split() {
+    part.is_as_split() and after.tree == part.record.tree
+  }
+
+  fields.note_is_carried_over(part.record.fields.all, generation)
+  fields.note_is_carried_over(after.fields.all, generation)
+  if caller_tag is some(tag) {
+    fields.removal_spares_other_tags(part.record.fields.unknown_to(generation), tag, part_tag)
+    fields.removal_spares_other_tags(after.fields.unknown_to(generation), tag, part_tag)
+  }
 }
 
 // Makes a piece of a file into a part of that file alone, or with no origin, an ordinary file.
@@ -96,4 +130,9 @@ fn Note.decode(bytes: [u8]) -> Note? {
   position = bytes.load_le32(position_at)
   if not is_valid_name(name) or position >= origin.part_count() { return none }
   Note { origin, position, revision: bytes.load_le64(revision_at) }
+}
+
+pub proof fn note_reads_back(note: Note) {
+  require is_valid_name(note.origin.name) and note.position < note.origin.part_count()
+  claim Note.decode(note.encode()) == some(note)
 }

@@ -144,6 +144,15 @@ pub proof fn removal_spares_other_tags(all: [Field], removed: u16, tag: u16) {
   if all.size > 0 { removal_spares_other_tags(all[..all.size - 1], removed, tag) }
 }
 
+pub proof fn note_is_carried_over(all: [Field], generation: Generation) {
+  spec carried = all.filter(field => not is_known(field.tag, generation))
+
+  claim carried.first_where(field => field.tag == part_tag)
+    == all.first_where(field => field.tag == part_tag)
+
+  if all.size > 0 { note_is_carried_over(all[..all.size - 1], generation) }
+}
+
 pub proof fn frame_knows_no_field(fields: Fields) { claim fields.unknown_to(:first) == fields.all }
 
 pub fn Fields.decode(bytes: [u8]) -> Fields {
