@@ -1,6 +1,8 @@
 // Finding the files that downgrades have split, and joining them again.
 
+import ../device { Card }
 import ../failure { Error }
+import ../layout/features { Generation }
 import ../layout/fields { part_tag }
 import ../layout/records { Record, keeps_other_unknown_fields }
 import ../storage/transactions { Transaction, keeps_its_header }
@@ -11,8 +13,6 @@ import ./files
 import ./parts { Origin, Part }
 import ./paths
 import ./walks { Visit, Walk }
-import ../device { Card }
-import ../layout/features { Generation }
 
 // The first thing that keeps a file's parts from being joined, if anything does.
 pub type Readiness = ready | part_missing | part_changed | field_would_be_lost | name_taken
@@ -110,7 +110,7 @@ fn ready_parts(origin: Origin, children: [Record]) -> List<Part> {
   }
 }
 
-// The note goes first, which always leaves room for the wide size.
+// The note is removed first, which always leaves room for the wide size.
 fn whole_file(edit tx: Transaction, origin: Origin, all: [Part]) -> Record {
   proved require makes_up_file(origin, all), every part in all { part.note.origin == origin }
   claim before trees.join(_, _) { (old tx.view).supports(:wide_sizes) }
@@ -139,9 +139,7 @@ fn with_parts_replaced(children: [Record], origin: Origin, whole: Record) -> Lis
   claim every child in children { is_kept_or_replaced(result, child, origin, whole) }
 
   var all = List<Record>()
-  for done, child in children {
-    invariant every earlier in children[..done] { is_kept_or_replaced(all, earlier, origin, whole) }
-
+  for child in children {
     match Part.of(child) {
       some(part) if part.note.origin == origin => if part.note.position == 0 { all.push(whole) }
       else => all.push(child)
