@@ -33,7 +33,7 @@
 - A downgrade splits `film` into `film.001`, `film.002` and so on, of 1 GiB each, or `film~2.001` if a name is taken. A long name is shortened to fit. The first part keeps the fields.
 - Each part gets a note of the file that it came from, and only that makes it a part. It stays one when it's renamed, moved or written to.
 - A note takes none of the application's 768 bytes, used or not. If it doesn't fit in the rest, beside the unknown fields and a wide size, the file is split into ordinary files.
-- A part isn't made inline if that would take any of the application's room.
+- A part isn't made inline if that would take any of the application's room. If an earlier driver has done so, `set_field` moves the data to a block when it needs the room.
 - If these drivers split a part, its pieces belong to it alone, so the file that it came from has a part missing for good. If an earlier driver does, the first piece is still that part, and has changed.
 - A part has changed once it's been resized or had bytes written, even to no effect. A `write_at` of no bytes doesn't count.
 - A join puts the file in the given part's directory, under the name that it was split with, and with the first part's present fields. It reads no data and turns no feature on. The root, like any directory, is `not_a_part`.

@@ -136,7 +136,7 @@ pub fn Volume.enable(self, feature: Feature) fails Error uses Card {
 
 // Rewrites whatever keeps an older generation from writing, all or nothing, and turns those
 // features off. Inline data moves to blocks, and a file that's too large is split into parts of 1
-// GiB.
+// GiB, which `join` can put together again.
 pub fn Volume.downgrade(self, target: Generation) -> List<Split> fails Error uses Card {
   claim before Card.write(_, _) { @may_write() }
   claim if succeeds {
