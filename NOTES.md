@@ -1,8 +1,7 @@
 # Notes
 
 ## Open questions
-- Should a downgrade go ahead without the parts' notes if the card has room for the parts but not for those? It fails with `full`, since room can be made, but a file that's split without notes can never be joined. So a nearly full card may refuse a downgrade that used to fit.
-- An earlier third-generation driver can make a part inline so that its data and its note together reach into the application's room. Without unknown fields, that takes a file name of over 216 bytes. These drivers give the room back when `set_field` needs it, but the earlier driver's own `set_field` fails with `record_full`. Is that acceptable? The alternative is a block for each part's note.
+- Should a copy of a part be a part too? A copy has the original's fields, but these drivers leave out a part's note, so the copy is an ordinary file. With the note, a copy beside the parts would stop their join, or be used up by it. So to copy a split film as one file, join it first.
 
 ## Rules that must always hold
 1. A driver never writes to a card that has a feature it can't safely preserve, and never reads one that it would misread.
@@ -18,6 +17,8 @@
 11. A join gives back, byte for byte, the very file that was split, or it changes nothing, whichever drivers have had the card since.
 12. A join loses no field that an application or an unknown driver put on any part.
 13. With wide sizes on and room on a sound card, a join succeeds exactly when the listing says that the file is ready.
+14. A copy reads back, byte for byte, as the original did when it was copied.
+15. Copying leaves the original, and every other file, as it was.
 
 ## Other rules
 - A card holds from 64 KiB to 2 TiB. A file holds 2 bytes short of 4 GiB, or 256 TiB with wide sizes.
@@ -38,5 +39,8 @@
 - A part has changed once it's been resized or had bytes written, even to no effect. A `write_at` of no bytes doesn't count.
 - A join puts the file in the given part's directory, under the name that it was split with, and with the first part's present fields. It reads no data and turns no feature on. The root, like any directory, is `not_a_part`.
 - The first generation fails `join` and `split_files` with `unknown_feature`, before it looks at the path or the card.
+- A copy has the fields that its driver doesn't know too, in order. If one of them owns blocks, the copy gets its own, and fails with `damaged` if they've decayed.
+- With inline data on, a copy of 1 to 512 bytes is inline however the original is kept, unless its fields leave no room for that.
+- A copy to the root fails with `invalid_path`, as making a directory there does, but only once the original has been found to be a file.
 - Damage is reported and not repaired, apart from one copy of the header, or an index.
 - A change that never touches a decayed block goes ahead, and leaves it as it is. A rename is one, and so is a cut that keeps all that the block covers.
