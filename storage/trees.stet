@@ -215,6 +215,64 @@ fn free_children(edit tx: Transaction, node: [u8], first_slot: Int, height: Heig
   }
 }
 
+// Returns a tree with the same bytes and the same holes, in blocks of its own.
+pub fn duplicate(edit tx: Transaction, tree: Tree) -> Tree {
+  _ = room_to_duplicate(edit tx, tree)
+  Tree { ..tree, root: duplicate_within(edit tx, tree) }
+}
+
+// Counts the blocks without reading any data. It fails as soon as they're too many for the card,
+// since a forged tree can lead to the same few blocks billions of times.
+fn room_to_duplicate(edit tx: Transaction, tree: Tree) -> Int {
+  if tree.root.is_hole() { return 0 }
+  if tree.height == 0 { return 1 }
+
+  node = tx.view.read_block(tree.root)
+  var below = 0
+  for slot in used_slots(node) {
+    // allow(may-not-terminate): each call is one level lower, in a tree of at most five.
+    below += room_to_duplicate(edit tx, subtree(node, slot, tree.height))
+    tx.ensure_room(below + 1)
+  }
+
+  below + 1
+}
+
+// Returns the new tree's root.
+fn duplicate_within(edit tx: Transaction, tree: Tree) -> Pointer {
+  if tree.root.is_hole() { return hole }
+
+  var block = tx.view.read_block(tree.root)
+  if tree.height == 1 {
+    duplicate_data(edit tx, edit block)
+  } else if tree.height > 1 {
+    for slot in used_slots(block) {
+      // allow(may-not-terminate): each call is one level lower, in a tree of at most five.
+      pointer = duplicate_within(edit tx, subtree(block, slot, tree.height))
+      pointer.store(edit block, slot * pointer_size)
+    }
+  }
+
+  tx.add_block(block)
+}
+
+// Points a node at copies of its blocks of data. They go together, and are 2 MiB at most.
+fn duplicate_data(edit tx: Transaction, edit node: [u8]) {
+  slots = used_slots(node)
+  var data = blocks.zeros(slots.size)
+  tx.view.read_blocks(slots.map(slot => child(node, slot)), edit data)
+  for at, pointer in tx.add_blocks(data) { pointer.store(edit node, slots[at] * pointer_size) }
+}
+
+fn used_slots(node: [u8]) -> List<Int> {
+  var slots = List<Int>()
+  for slot in 0..fanout {
+    if not child(node, slot).is_hole() { slots.push(slot) }
+  }
+
+  slots
+}
+
 // Takes a tree apart into trees of 1 GiB each, without copying any data.
 pub fn split(edit tx: Transaction, tree: Tree, size: Size) -> List<Part> {
   var parts = List.filled_by(size.ceil_div(part_size), at => Part {

@@ -87,6 +87,37 @@ test "a tree that's split and joined is as it was, and takes the same room" (cho
   expect View.open(:first).header.used_blocks == used
 }
 
+test "a duplicate takes as much room as its tree, and outlives it" (chosen: u8) {
+  offsets = [0, 4096, 3 * 4096, 1 << 21, 1 << 30, (1 << 39) - 1, 1 << 39, max_size - 1]
+  var tx = begin(), tree = Tree {}
+  for at, offset in offsets {
+    if ((chosen >> at) & 1) == 1 { write(edit tx, edit tree, offset, [u8(at + 1)]) }
+  }
+
+  before = offsets.map(offset => bytes_at(edit tx.view, tree, offset, 1))
+  tx.commit()
+  tx = Transaction.begin(:first)
+  used = tx.view.header.used_blocks
+  twin = duplicate(edit tx, tree)
+  free(edit tx, tree)
+  tx.commit()
+
+  var view = View.open(:first)
+  expect offsets.map(offset => bytes_at(edit view, twin, offset, 1)) == before
+  expect view.header.used_blocks == used
+}
+
+test "a long tree's data isn't held in memory as it's duplicated" {
+  var tx = begin(), tree = Tree {}
+  write(edit tx, edit tree, 0, blocks.zeros(1500))
+  tx.commit()
+  tx = Transaction.begin(:first)
+  earlier = Card.write.calls.size
+  _ = duplicate(edit tx, tree)
+  expect Card.write.calls[earlier..].map(call => call.args.data.size / block_size)
+    == [512, 512, 476]
+}
+
 test blocks_needed {
   0   => 0
   1   => 1
