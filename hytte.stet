@@ -5,6 +5,7 @@ pub module
 import ./device { Card }
 import ./driver/directories { Directory }
 import ./driver/downgrades
+import ./driver/duplicates
 import ./driver/files
 import ./driver/joins
 import ./driver/paths
@@ -271,6 +272,16 @@ pub fn Volume.rename(self, from: Str, to: Str) fails Error uses Card {
     record = paths.detach(edit tx, source)
     paths.attach(edit tx, target, record)
   })
+}
+
+// Copies a file, with its holes and its fields, all or nothing. It never replaces anything. A copy
+// of a split file's part is an ordinary file.
+pub fn Volume.copy_file(self, from: Str, to: Str) fails Error uses Card {
+  claim before Card.write(_, _) { @may_write() }
+
+  source = paths.parse(from)
+  target = paths.parse(to)
+  @change((edit tx) => duplicates.copy_file(edit tx, source, target))
 }
 
 // Removes a file or an empty directory. This works even on a full card.

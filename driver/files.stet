@@ -168,6 +168,12 @@ pub fn feature_used(view: View, record: Record) -> Feature? {
   if inline_data(view, record) is none { none } else { :inline_data }
 }
 
+// Gives a record that was copied from another its own contents, and leaves the other's alone.
+pub fn duplicate_contents(edit tx: Transaction, edit record: Record) {
+  if size_of(tx.view, record) is none { fail Error.too_large }
+  record.tree = trees.duplicate(edit tx, record.tree)
+}
+
 // Divides a wide file into files that any driver can hold. The first keeps its fields.
 pub fn split(edit tx: Transaction, record: Record) -> List<Record> {
   claim if succeeds and record.size > 0 {

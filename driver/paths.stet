@@ -46,7 +46,7 @@ pub fn reindex(edit tx: Transaction, names: [Str]) {
   trail.save(edit tx)
 }
 
-fn split_last(names: [Str]) -> ([Str], Str) {
+pub fn split_last(names: [Str]) -> ([Str], Str) {
   name = names.last() else fail Error.invalid_path
   (names[..names.size - 1], name)
 }
@@ -63,10 +63,18 @@ pub fn attach(edit tx: Transaction, names: [Str], record: Record) {
   }
 
   (parent, name) = split_last(names)
-  var trail = Trail.open(edit tx, parent)
-  if trail.directory.find(edit tx.view, name) is not none { fail Error.exists }
+  var trail = open_to_add(edit tx, parent, name)
   trail.directory.add(edit tx, Record { ..record, name })
   trail.save(edit tx)
+}
+
+// Opens the directory that a new name will go in, and fails if the name is taken.
+pub fn open_to_add(edit tx: Transaction, parent: [Str], name: Str) -> Trail {
+  proved require not tx.is_root_out
+
+  var trail = Trail.open(edit tx, parent)
+  if trail.directory.find(edit tx.view, name) is not none { fail Error.exists }
+  trail
 }
 
 // Takes a record out of its directory, and leaves its blocks in use.

@@ -2,6 +2,7 @@
 
 import ../failure { Error }
 import ./features { Generation }
+import ./pointer { Tree, tree_size }
 
 pub const max_fields_size = 1536
 const heading_size = 4
@@ -20,10 +21,11 @@ pub data Field { tag: u16, value: List<u8> }
 
 pub fn Field.size(self) -> Int { heading_size + @value.size }
 
-// Any driver can free such a field's blocks, without knowing what they're for.
+// Any driver can free or copy such a field's blocks, without knowing what they're for.
 pub fn Field.owns_tree(self) -> Bool { @tag >= 0x8000 }
 
-// The only ways to change these are `set` and `remove`, which touch a single tag.
+// The only ways to change these are `set` and `remove`, which touch a single tag, and
+// `replace_trees`, which is for a copy.
 pub type Fields { pub readonly all: List<Field> }
 
 Fields is Equal
@@ -73,6 +75,16 @@ pub fn Fields.remove(edit self, tag: u16) {
   proof removal_spares_unknown(@all, tag, :second)
   proof removal_spares_unknown(@all, tag, :third)
   @all.retain(field => field.tag != tag)
+}
+
+// Gives each field that owns a tree another in its place.
+pub fn Fields.replace_trees(edit self, replacement: fn(Tree) -> Tree fails Error) {
+  for edit field in @all {
+    if field.owns_tree() {
+      tree = replacement(Tree.decode(field.value))
+      field.value[..tree_size].copy_from(tree.encode())
+    }
+  }
 }
 
 // Sets one of the application's fields, or removes it if `value` is none.

@@ -6,11 +6,23 @@ import xxh
 import hytte/device { Card }
 import ./contents { Contents }
 
+// `foreign_fields` are those that none of the three generations knows. If one owns a tree, its
+// value is followed by the tree's data.
 pub data Item {
   is_directory: Bool = false,
   contents: Contents = Contents {},
-  foreign_fields: List<(u16, List<u8>)> = [],  // Those that none of the three generations knows.
+  foreign_fields: List<(u16, List<u8>)> = [],
   part: Part? = none,
+}
+
+// Leaves out where the fields' trees are, which is all that tells a copy from its original.
+pub fn Item.without_pointers(self) -> Item {
+  var item = self
+  for edit field in item.foreign_fields {
+    if field.0 >= 0x8000 { field.1[..8].fill(0) }
+  }
+
+  item
 }
 
 // What a part's note says. `file` stands for the file that it came from.
@@ -96,8 +108,8 @@ fn Audit.visit(edit self, path: Str, record: RawRecord) {
   if item.is_directory { @visit_directory(path, record) } else { item.contents = @contents(record) }
   for (tag, value) in record.fields {
     if tag is 0x0001 | 0x0002 | 0x0004 | 0x8001 { continue }
-    if tag >= 0x8000 { _ = @leaves(value) }
-    item.foreign_fields.push((tag, value))
+    owned: List<u8> = if tag >= 0x8000 { @leaves(value).values().join([]) } else { [] }
+    item.foreign_fields.push((tag, value + owned))
   }
 
   @items[path] = item

@@ -2,30 +2,16 @@
 
 import hytte { Feature, Generation }
 import hytte/device { Card }
-import ../driver/paths
 import ../layout/pointer { Pointer, Tree }
-import ../layout/records { Record }
 import ../storage/blocks
-import ../storage/views { View }
 import ./audit { audit }
 import ./future
-import ./helpers { fresh, names_in, picture, used_blocks }
+import ./helpers { field_tree, fresh, names_in, picture, record_of, sevens, used_blocks }
 import ./test_card { TestCard }
 
 with Card = TestCard { size: 4000 }
 
 const mib = 1 << 20
-
-fn sevens(size: Size) -> List<u8> { List.filled(size, u8(7)) }
-
-fn record_of(name: Str) -> Record {
-  var view = View.open(:third)
-  paths.find(edit view, [name]).record else panic("{name} is missing")
-}
-
-fn field_tree(name: Str, tag: u16) -> Tree {
-  Tree.decode(record_of(name).fields.get(tag) else panic("{name} lacks the field"))
-}
 
 // Returns the block of pointers that covers the film from 2 MiB to 4 MiB.
 fn write_photo_and_film() -> Int {

@@ -6,6 +6,7 @@ import ../layout/pointer { Tree }
 import ../storage/headers { Header }
 import ../storage/transactions { Transaction }
 import ../storage/trees
+import ./helpers { picture }
 
 pub fn set_flags(flags: Flags) {
   headers.write(Header { ..headers.read(:third).header, flags })
@@ -22,7 +23,7 @@ pub fn add_field(path: Str, tag: u16, value: [u8]) {
   var tx = Transaction.begin(:third), prefix = List<u8>()
   if tag >= 0x8000 {
     var tree = Tree {}
-    trees.write(edit tx, edit tree, 0, List.filled(5000, u8(1)))
+    trees.write(edit tx, edit tree, 0, picture(tag, 5000))
     prefix = tree.encode()
   }
 

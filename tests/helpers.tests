@@ -1,4 +1,7 @@
 import hytte { Feature, Generation, Volume }
+import ../driver/paths
+import ../layout/pointer { Tree }
+import ../layout/records { Record }
 import ../storage/views { View }
 
 pub fn fresh(generation: Generation, features: [Feature] = []) -> Volume {
@@ -19,6 +22,8 @@ pub fn picture(seed: Int, size: Size) -> List<u8> {
 
   bytes
 }
+
+pub fn sevens(size: Size) -> List<u8> { List.filled(size, u8(7)) }
 
 // The name is so long that a directory's block holds only 14.
 pub fn photo(album: Str, number: Int) -> Text { "{album}/{number.zero_pad(250)}" }
@@ -44,3 +49,12 @@ pub fn fill_with_files(volume: Volume) {
 }
 
 pub fn used_blocks() -> Int { View.open(:third).header.used_blocks }
+
+pub fn record_of(path: Str) -> Record {
+  var view = View.open(:third)
+  paths.find(edit view, paths.parse(path)).record else panic("{path} is missing")
+}
+
+pub fn field_tree(path: Str, tag: u16) -> Tree {
+  Tree.decode(record_of(path).fields.get(tag) else panic("{path} lacks the field"))
+}
