@@ -4,6 +4,7 @@ import ../device { Card }
 import ../failure { Error }
 import ../layout/features { Feature, Flags }
 import ../layout/fields { ApplicationTag, Fields, inline_data_tag, part_tag, wide_size_tag }
+import ../layout/pointer { Tree }
 import ../layout/records { Record, keeps_other_unknown_fields, keeps_unknown_fields, shows_changes }
 import ../storage/transactions { Transaction, keeps_its_header }
 import ../storage/trees
@@ -170,8 +171,14 @@ pub fn feature_used(view: View, record: Record) -> Feature? {
 
 // Gives a record that was copied from another its own contents, and leaves the other's alone.
 pub fn duplicate_contents(edit tx: Transaction, edit record: Record) {
-  if size_of(tx.view, record) is none { fail Error.too_large }
-  record.tree = trees.duplicate(edit tx, record.tree)
+  size = size_of(tx.view, record) else fail Error.too_large
+  if inline_data(tx.view, record) is none and fits_inline(tx.view, record, size) {
+    contents = read(edit tx.view, record, 0, size)
+    record.tree = Tree {}
+    if not record.fields.set(inline_data_tag, contents) { panic("fits_inline found room") }
+  } else {
+    record.tree = trees.duplicate(edit tx, record.tree)
+  }
 }
 
 // Divides a wide file into files that any driver can hold. The first keeps its fields.
