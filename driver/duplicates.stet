@@ -14,13 +14,17 @@ pub fn copy_file(edit tx: Transaction, source: [Str], target: [Str]) {
   claim if succeeds { not tx.is_root_out }
   claim before Card.write(_, _) { keeps_its_header() }
 
-  original = paths.find(edit tx.view, source).record else fail Error.missing
+  lookup = paths.find(edit tx.view, source)
+  original = lookup.record else fail Error.missing
   if original.kind is not :file { fail Error.not_a_file }
 
   (parent, name) = paths.split_last(target)
   var trail = paths.open_to_add(edit tx, parent, name)
   trail.directory.add(edit tx, duplicate(edit tx, original, name))
   trail.save(edit tx)
+
+  // This has to come last, since every block that's added after it is held in memory.
+  if lookup.unindexed_depth is some(depth) { paths.reindex(edit tx, source[..=depth]) }
 }
 
 // The copy shares no block with the original. It has the same revision, so that a later driver's

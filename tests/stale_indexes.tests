@@ -28,11 +28,12 @@ test "an index isn't trusted once the frame has changed the directory" {
   expect audit().size == 42
 }
 
-type Change = create | make_directory | remove | move_in | move_out | grow_record
+type Change = create | copy_in | make_directory | remove | move_in | move_out | grow_record
 
 fn make(frame: Volume, change: Change, album: Str) {
   match change {
     :create => frame.write("{album}/new", "")
+    :copy_in => frame.copy_file("other/note", "{album}/new")
     :make_directory => frame.make_directory("{album}/new")
     :remove => frame.remove(photo(album, 0))
     :move_in => frame.rename("other/note", "{album}/new")
@@ -95,6 +96,22 @@ test "one lookup rebuilds every stale index on its path" {
   expect albums.all(album => reader.index_state(album) == :stale)
   _ = laptop.stat("jul/2026/x")
   expect albums.all(album => reader.index_state(album) == :current)
+}
+
+test "a copy trusts no stale index on either of its paths, and rebuilds both" {
+  laptop = fresh(:third, [:directory_indexes])
+  albums = ["jul", "best", "påske"]
+  for album in albums { make_album(laptop, album, 30) }
+  for album in albums { hytte.mount(:first).write("{album}/new", album) }
+
+  expect laptop.copy_file("jul/new", "best/new") fails :exists
+  target = each("jul", "best")
+  laptop.copy_file("jul/new", "{target}/kopi")
+  for album in albums {
+    expect laptop.index_state(album) == if ["jul", target].has(album) { :current } else { :stale }
+  }
+
+  expect laptop.read("{target}/kopi") == "jul".bytes and audit().size == 98
 }
 
 test "an index grows with its directory, keeps lookups short, and goes when it's not needed" {
@@ -164,6 +181,15 @@ test "a removal from a full card doesn't need room for an index" {
   fill_card(frame)
   hytte.mount(:third).remove(photo("jul", 0))
   expect audit().size == 32
+}
+
+test "a copy doesn't need room for an index of its original's directory" {
+  frame = fresh(:first, [:directory_indexes])
+  make_album(frame, "jul", 300)
+  fill_card(frame)
+  laptop = hytte.mount(:third)
+  laptop.copy_file(photo("jul", 0), "kopi")
+  expect laptop.stat("kopi") == :file(0) and laptop.index_state("jul") == :absent
 }
 
 fn index_block(album: Str) -> Int {
