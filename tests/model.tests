@@ -22,6 +22,7 @@ type Action =
   | resize(Text, size: Size)
   | set_field(Text, tag: u16, value: List<u8>?)
   | rename(from: Text, to: Text)
+  | copy_file(from: Text, to: Text)
   | remove(Text)
 
 type Model {
@@ -84,6 +85,7 @@ fn Model.apply(edit self, action: Action) -> Bool {
         @items["{to}{path[from.size..]}"] = item
       }
     }
+    :copy_file(from, to) if @is_file(from) and @can_create(to) => @copy_file(from, to)
     :remove(path) if not @items.any((other, _) => other.starts_with("{path}/")) => {
       return @items.swap_remove(path) is not none
     }
@@ -91,6 +93,14 @@ fn Model.apply(edit self, action: Action) -> Bool {
   }
 
   true
+}
+
+// A copy has its original's bytes and fields, and is no part. The card may put the fields' trees
+// anywhere, and the audit sees to it that they share no block.
+fn Model.copy_file(edit self, from: Str, to: Str) {
+  made = copy audit().get(to) else panic("{to} wasn't made")
+  expect made.without_pointers() == Item { ..@item(from), part: none }.without_pointers()
+  @items[to] = made
 }
 
 // Each wide file, and no other, has to become parts of 1 GiB beside it, under any names that are
@@ -181,6 +191,7 @@ fn perform(volume: Volume, action: Action) {
     :resize(path, size) => volume.resize(path, size)
     :set_field(path, tag, value) => volume.set_field(path, tag, value)
     :rename(from, to) => volume.rename(from, to)
+    :copy_file(from, to) => volume.copy_file(from, to)
     :remove(path) => volume.remove(path)
   }
 }
@@ -221,7 +232,7 @@ fn some_position(edit rng: Rng) -> Size {
 fn some_action(model: Model, path: Str, edit rng: Rng) -> Action {
   seed = rng.below(256)
   data = picture(seed, some_size(edit rng))
-  match rng.below(14) {
+  match rng.below(16) {
     0 => :make_directory(path)
     1..=3 => :write(path, data)
     4 | 5 => :write_at(path, some_position(edit rng), data)
@@ -229,6 +240,7 @@ fn some_action(model: Model, path: Str, edit rng: Rng) -> Action {
     8 | 9 => :set_field(path, u16(0x4000 + seed % 2), picture(seed, rng.below(380)))
     10 => :set_field(path, u16(0x4000 + seed % 2), none)
     11 => :rename(path, some_path(model, edit rng))
+    12 | 13 => :copy_file(path, some_path(model, edit rng))
     else => :remove(path)
   }
 }
@@ -345,7 +357,7 @@ test "three generations that share a card agree with a plain map" (seed: u32) {
 // Mostly moves parts among a few names, so that they scatter, meet again and take each other's.
 fn some_action_on_parts(model: Model, path: Str, edit rng: Rng) -> Action {
   film = "{["", "/a"][rng.below(2)]}/{["film", "film.001", "z"][rng.below(3)]}"
-  match rng.below(12) {
+  match rng.below(13) {
     0 => some_action(model, path, edit rng)
     1 => :write(film, picture(rng.below(256), some_size(edit rng)))
     2..=4 => :write_at(film, ((1 + rng.below(5)) << 30) - 2, picture(rng.below(256), 3))
@@ -353,6 +365,7 @@ fn some_action_on_parts(model: Model, path: Str, edit rng: Rng) -> Action {
     6 => :remove(film)
     7 => :rename(path, film)
     8 | 9 => :rename(path, "{parent_of(path)}/{rng.below(99)}")
+    10 => :copy_file(path, film)
     else => :rename(film, "{["", "/a"][rng.below(2)]}/{rng.below(99)}")
   }
 }
