@@ -3,7 +3,7 @@ import hytte { Feature, Generation, Volume }
 import random { Rng }
 import hytte/device { Card }
 import ../driver/paths
-import ../layout/pointer { Tree }
+import ../layout/pointer { Height, Tree }
 import ../layout/records { Record }
 import ../storage/blocks { seal_at }
 import ../storage/headers { Header }
@@ -66,21 +66,27 @@ test "inline data of the wrong size isn't read" with Card = TestCard { size: 40 
   expect laptop.read("note") fails :damaged("inline data has the wrong size")
 }
 
-// Each level points 512 times at one block, so four blocks make a table of 2^27 full cells.
-test "a forged index can't make a lookup endless" with Card = TestCard { size: 40 } {
-  camera = fresh(:second, [:directory_indexes])
-  camera.write("note", "")
-
-  var tx = Transaction.begin(:first)
+// Each level points 512 times at one block.
+fn repeating_tree(edit tx: Transaction, height: Height) -> Tree {
   var root = tx.add_block(List.filled(4096, u8(1)))
-  for _ in 0..3 {
+  for _ in 0..height {
     var node = blocks.zeros(1)
     for slot in 0..512 { root.store(edit node, slot * 8) }
     root = tx.add_block(node)
   }
 
+  Tree { root, height }
+}
+
+// Four blocks make a table of 2^27 full cells.
+test "a forged index can't make a lookup endless" with Card = TestCard { size: 40 } {
+  camera = fresh(:second, [:directory_indexes])
+  camera.write("note", "")
+
+  var tx = Transaction.begin(:first)
+  tree = repeating_tree(edit tx, 3)
   count_and_bits: List<u8> = [0xff, 0xff, 0xff, 0xff, 27]
-  field = concat([Tree { root, height: 3 }.encode(), tx.root.revision.le_bytes(), count_and_bits])
+  field = concat([tree.encode(), tx.root.revision.le_bytes(), count_and_bits])
   paths.edit_record(
     edit tx,
     [],
@@ -91,6 +97,22 @@ test "a forged index can't make a lookup endless" with Card = TestCard { size: 4
 
   expect camera.index_state("") == :stale
   expect camera.stat("note") == :file(0)
+}
+
+// Five blocks make a file of 256 TiB with no holes.
+test "a forged file can't make a copy endless" with Card = TestCard { size: 4000 } {
+  camera = fresh(:second, [:wide_sizes])
+  camera.write("film", "")
+  camera.resize("film", 1 << 48)
+
+  var tx = Transaction.begin(:second)
+  tree = repeating_tree(edit tx, 4)
+  paths.edit_record(edit tx, ["film"], false, (edit _, edit record) => record.tree = tree)
+  tx.commit()
+
+  Card.reset_counts()
+  expect camera.copy_file("film", "kopi") fails :full
+  expect Card.blocks_written == 0
 }
 
 // Has the bitmap show a block as free, and hand it out next. The card has to have just one page.
@@ -170,6 +192,7 @@ fn try_every_call(generation: Generation) {
   for path in ["", "jul", "note", "film", photo("jul", 0), "jul/new"] {
     _ = volume.list(path) catch _ { [] }
     _ = volume.read_at(path, 1, 10_000) catch _ { [] }
+    volume.copy_file(path, "{path}2") catch _ {}
     volume.write_at(path, 600, "x") catch _ {}
     volume.set_field(path, 0x4000, "x") catch _ {}
   }

@@ -15,10 +15,11 @@ fn change_something(volume: Volume, files: [Text], edit rng: Rng) {
   if rng.below(5) == 0 { return volume.remove(file) }
 
   {
-    match rng.below(4) {
+    match rng.below(5) {
       0 => volume.set_field(file, 0x4000, picture(1, rng.below(760)))
       1 => volume.rename(file, new_path)
       2 => volume.write(new_path, "")
+      3 => volume.copy_file(file, new_path)
       else => volume.write(file, picture(rng.below(256), rng.below(13_000)))
     }
   } catch :full | :exists {}

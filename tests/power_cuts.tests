@@ -3,7 +3,7 @@ import random
 import hytte/device { Card }
 import ./audit { Item, audit }
 import ./contents { Contents }
-import ./helpers { fresh, make_album, photo, picture }
+import ./helpers { fresh, is_finished, make_album, photo, picture }
 import ./test_card { TestCard }
 
 type Change = overwrite | rename | remove | reindex | enable | downgrade
@@ -39,12 +39,6 @@ fn make(change: Change) {
     :enable => hytte.mount(:third).enable(:inline_data)
     :downgrade => _ = hytte.mount(:third).downgrade(:first)
   }
-}
-
-// Returns whether the change finished before the card stopped answering.
-fn is_finished(change: fn() fails hytte.Error) -> Bool {
-  change() catch :card_failed { return false }
-  true
 }
 
 test "a change that's cut off at any point is whole or not made at all" {
