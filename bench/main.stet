@@ -43,6 +43,11 @@ fn time_a_large_directory() {
   time("mount, with the index stale", () => _ = hytte.mount(:third))
   time("first lookup, which rebuilds the index", () => confirm(laptop.stat("DCIM/new") is not none))
   time("second lookup", () => confirm(laptop.stat("DCIM/new") is not none))
+  laptop.make_directory("best")
+  time("copy each of them", () => {
+    for number in 0..file_count { laptop.copy_file(path_of(number), "best/{number}") }
+  })
+
   time("remove each of them", () => {
     for number in 0..file_count { laptop.remove(path_of(number)) }
   })
@@ -64,7 +69,11 @@ fn time_a_large_film() {
   })
 
   camera.resize("film", 1 << 48)
-  time("pad it to 256 TiB, and split it", () => _ = camera.downgrade(:first))
+  time("pad it to 256 TiB, and copy it", () => camera.copy_file("film", "kopi"))
+  confirm(camera.read_at("kopi", film_size - chunk_size, chunk_size) == chunk)
+  camera.remove("kopi")
+
+  time("split it", () => _ = camera.downgrade(:first))
   confirm(hytte.mount(:first).read_at("film.000005", 0, chunk_size) == chunk)
 
   time("list its parts", () => confirm(camera.split_files()[0].parts.size == (1 << 18)))

@@ -1,8 +1,8 @@
+import hytte
 import hytte/device { Card, MemoryCard }
 import ./audit { audit }
 import ./future
 import ./helpers { fresh, picture, used_blocks }
-import ../hytte
 
 with Card = MemoryCard.new(100)
 
