@@ -6,30 +6,67 @@ import ../layout/fields { part_tag }
 import ../layout/records { Record }
 import ../storage/transactions { Transaction, keeps_its_header }
 import ../storage/trees
+import ./directories { Directory }
 import ./files
 import ./paths
+import ./trails { Trail }
 
 pub fn copy_file(edit tx: Transaction, source: [Str], target: [Str]) {
   proved require not tx.is_root_out
   claim if succeeds { not tx.is_root_out }
   claim before Card.write(_, _) { keeps_its_header() }
+  claim before add_copy(_, original, names) {
+    last paths.find(_, source) returned found
+      and (found.record, original.kind, names) == (some(original), :file, target)
+  }
 
   lookup = paths.find(edit tx.view, source)
   original = lookup.record else fail Error.missing
   if original.kind is not :file { fail Error.not_a_file }
-
-  (parent, name) = paths.split_last(target)
-  var trail = paths.open_to_add(edit tx, parent, name)
-  trail.directory.add(edit tx, duplicate(edit tx, original, name))
-  trail.save(edit tx)
+  add_copy(edit tx, original, target)
 
   // This has to come last, since every block that's added after it is held in memory.
   if lookup.unindexed_depth is some(depth) { paths.reindex(edit tx, source[..=depth]) }
 }
 
+// Nothing is copied until the new name is known to be free.
+fn add_copy(edit tx: Transaction, original: Record, names: [Str]) {
+  proved require not tx.is_root_out
+  claim if succeeds { not tx.is_root_out }
+  claim before Card.write(_, _) { keeps_its_header() }
+  claim before duplicate(_, copied, name) {
+    copied == original and name == names.last() and last Directory.find(_, _, name) returned none
+  }
+
+  claim before Trail.save(trail, _) {
+    last duplicate returned file
+      and last Directory.add(directory, _, added) returned _
+      and added == file
+      and identical(trail.directory, directory)
+  }
+
+  (parent, name) = paths.split_last(names)
+  var trail = paths.open_to_add(edit tx, parent, name)
+  trail.directory.add(edit tx, duplicate(edit tx, original, name))
+  trail.save(edit tx)
+}
+
 // The copy shares no block with the original. It has the same revision, so that a later driver's
 // field that was made for some revision, as an index is, stays as current or as stale as it was.
 fn duplicate(edit tx: Transaction, original: Record, name: Str) -> Record {
+  claim never uses Transaction.free_block
+  claim if succeeds {
+    (result.kind, result.size, result.revision) == (original.kind, original.size, original.revision)
+      and result.name == name
+  }
+
+  claim if succeeds { result.fields.get(part_tag) is none }
+  claim if succeeds {
+    every field in original.fields.all {
+      field.tag == part_tag or any twin in result.fields.all { twin.is_copy_of(field) }
+    }
+  }
+
   var file = Record { ..original, name }
 
   // With the note, a join would find two parts for one position, or use up the copy.

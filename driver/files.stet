@@ -171,6 +171,12 @@ pub fn feature_used(view: View, record: Record) -> Feature? {
 
 // Gives a record that was copied from another its own contents, and leaves the other's alone.
 pub fn duplicate_contents(edit tx: Transaction, edit record: Record) {
+  claim before Fields.set(_, tag, _) { is_announced(tag, old tx.view.header.flags) }
+  claim if succeeds {
+    record.tree.root.is_hole()
+      or (last trees.duplicate(_, old record.tree) returned tree and tree == record.tree)
+  }
+
   size = size_of(tx.view, record) else fail Error.too_large
   if inline_data(tx.view, record) is none and fits_inline(tx.view, record, size) {
     contents = read(edit tx.view, record, 0, size)

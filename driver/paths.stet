@@ -4,7 +4,7 @@ import ../device { Card }
 import ../failure { Error }
 import ../layout/pointer { Tree }
 import ../layout/records { Record, is_valid_name }
-import ../storage/transactions { Transaction }
+import ../storage/transactions { Transaction, keeps_its_header }
 import ../storage/trees
 import ../storage/views { View }
 import ./directories { Directory }
@@ -55,6 +55,7 @@ pub fn split_last(names: [Str]) -> ([Str], Str) {
 pub fn attach(edit tx: Transaction, names: [Str], record: Record) {
   proved require not tx.is_root_out
   claim if succeeds { not tx.is_root_out }
+  claim before Card.write(_, _) { keeps_its_header() }
   claim before Trail.save(trail, _) {
     last Directory.add(directory, _, added) returned _
       and identical(trail.directory, directory)

@@ -24,6 +24,13 @@ pub fn Field.size(self) -> Int { heading_size + @value.size }
 // Any driver can free or copy such a field's blocks, without knowing what they're for.
 pub fn Field.owns_tree(self) -> Bool { @tag >= 0x8000 }
 
+// They're the same but for the tree that each may own.
+pub spec fn Field.is_copy_of(self, original: Field) -> Bool {
+  skipped = if @tag >= 0x8000 { min(9, @value.size) } else { 0 }
+  (@tag, @value.size) == (original.tag, original.value.size)
+    and @value[skipped..] == original.value[skipped..]
+}
+
 // The only ways to change these are `set` and `remove`, which touch a single tag, and
 // `replace_trees`, which is for a copy.
 pub type Fields { pub readonly all: List<Field> }
@@ -79,6 +86,8 @@ pub fn Fields.remove(edit self, tag: u16) {
 
 // Gives each field that owns a tree another in its place.
 pub fn Fields.replace_trees(edit self, replacement: fn(Tree) -> Tree fails Error) {
+  claim @all.size == old @all.size and every at, field in @all { field.is_copy_of((old @all)[at]) }
+
   for edit field in @all {
     if field.owns_tree() {
       tree = replacement(Tree.decode(field.value))
