@@ -57,7 +57,9 @@ A driver carries over the fields that it doesn't know, unchanged and in order.
 |-|-|
 | 0x0000 to 0x3FFF | belongs to the format |
 | 0x4000 to 0x7FFF | belongs to an application |
-| 0x8000 to 0xFFFF | belongs to the format, and its value begins with a tree. Whichever driver removes the record frees that tree |
+| 0x8000 to 0xFFFF | belongs to the format, and its value begins with a tree. Whichever driver removes the record frees that tree, and whichever copies the record copies the tree |
+
+A copy of a file shares no block with it. It starts with the original's revision, so a field that was made for some revision is as current, or as stale, in both.
 
 ## Directories
 Each block of a directory has the total length of its records (2 bytes), and then one record or more, in no order. A new record goes in the last block, and a gap is filled from there, so an empty directory has no blocks.
@@ -98,3 +100,5 @@ A downgrade splits a wide file into parts of 1 GiB, of which the last may be sho
 Two parts are of the same file if their notes differ only in position and revision. A part has *changed* unless it has the revision and the size that its note calls for. A note that no split could have written doesn't make a record a part.
 
 A split replaces any note that the file had. It writes none if that would take the format's own fields, wide size included, over 768 bytes, since the other 768 are the application's.
+
+A copy of a part has no note, so no two records are ever the same part.
