@@ -41,3 +41,45 @@ The documents allow each of these, but each could hurt a user.
 9. **Should a lookup on a write-protected card build an index that it can't save?** With a stale index of 100,000 names, each read took 4.8 ms, against 0.45 ms with `read_only: true`.
 
 Two limits that the owner has already accepted are as README.md gives them. Removing a film of 6 MiB whose top block had decayed lost 1,539 blocks, and a split leaves out the notes from 721 bytes of name and unknown fields on.
+
+## 2027-01-08, a second review, at 1bb4540
+I found three more bugs. The first loses sound files, but only from a directory that has already decayed. None gives wrong bytes.
+
+### What I tried
+I looked where the review above didn't, through callers that aren't committed.
+- **Faults and power cuts.** 600,000 random calls on cards of 40 to 120 blocks, with copies, downgrades and joins. In half of them a read, a write or a flush failed, and a failed write was lost, torn or saved anyway. 35,000 power cuts lost or tore unflushed blocks. By the separate reader, each change was whole or not made, and none that had finished was lost.
+- **Forgeries.** 200,000 cards with forged bytes or pointers and right checksums, and 40 calls on each. No driver panicked or hung, but see bug 3.
+- **Earlier drivers.** Those of 866499f and 7dfe835 took 40,000 turns on cards that today's driver downgraded, joined and copied on. Every answer matched that of today's driver alone.
+- Blocks that the card can't read or write, changes to a decayed directory, what a nearly full card is made to write, and a volume inside a file of another, which survived a copy, a split and a join.
+- I added no flags or fields from the future to those in the tests.
+
+### Bug 1: captioning one photo in a decayed album makes 1,469 sound ones unreadable
+- **Input.** On a card of 8,000 blocks with only indexes on, the camera writes "x" to each of `DCIM/IMG_00000.jpg` to `DCIM/IMG_04999.jpg`. Flip a bit in the 34th of `DCIM`'s 47 blocks. The camera and the laptop still read 4,893 photos, which is all but those in that block. Then the frame calls `set_field("DCIM/IMG_00000.jpg", 0x4000, "Jul")`.
+- **The right answer.** Whether that succeeds or fails with `damaged`, the laptop still reads the 4,893. Their records and their data are sound, and by NOTES.md's rule 6 a file reads back whichever drivers have had the card.
+- **What it did.** It succeeded with no warning. After that no generation read more than 3,424 photos, and the rest, such as `IMG_04999.jpg`, failed with `damaged`. The index stayed stale through every lookup. The frame's `remove` of that photo does the same, and so does its `copy_file` into a subdirectory that was made before the photos, which breaks rule 15. Question 2 above only noticed that the frame reads fewer.
+
+### Bug 2: on a nearly full card, each small change writes about a whole index's worth
+- **Input.** On a card of 3n blocks with only indexes on, the frame writes "x" to n photos in `DCIM`, named as above. It fills the card with a film, and then shortens that by 20 blocks. The laptop sets field 0x4000 to "Jul" on the first 1,000 photos.
+- **The right answer.** About the 25 to 35 MiB of writes that this takes if the film is shortened by 1,000 blocks, or if the frame does it. NOTES.md says that a change just goes ahead if the index doesn't fit, and a lookup on the same card writes nothing.
+- **What it did.** Every call succeeded, with the writes below, and `DCIM` still had no index. Renames wrote as much. That wears the card, and at 10 MB/s the last row would take over three minutes, where three seconds would do.
+
+| n | Written, with 1,000 blocks to spare | With 20 |
+|-|-|-|
+| 5,000 | 26 MiB | 149 MiB |
+| 20,000 | 27 MiB | 524 MiB |
+| 70,000 | 33 MiB | 2,029 MiB |
+
+### Bug 3: a forged pointer makes a driver ask for a block that's off the card
+- **Input.** On a card of 2,000 blocks with no features, write "x" to `a`. In both headers, set the 4 bytes at offset 144, which are the root's block, to 1,000,000, and correct the checksum. Then call `list("")`.
+- **The right answer.** `damaged`, with no such read. device.stet promises a provider that "the driver only asks for whole blocks that are on the card", and README.md says that bounds are checked.
+- **What it did.** It asked for that block. My provider took the promise at its word and sliced a list of bytes, so the program panicked. With `MemoryCard` the call fails with `card_failed`, which blames the hardware, and which tests/damage.tests accepts.
+
+### For the owner to decide
+These go on from the nine above.
+
+10. **Should one header that the card can't read lock everyone out?** If the card fails reads of just block 0, or just block 1, even a read-only mount fails with `card_failed`, though the other copy is sound. The second copy only helps if the card returns wrong bytes.
+11. **Should one free block that the card can't write stop changes?** When it was the next to be used, `write`, `resize` and `remove` all failed with `card_failed`, and did so again on a second try, on a card that was 99% free.
+12. **Should a file be removable if the card can't read its block of pointers?** Both `remove` and `write` failed with `card_failed`. They'd succeed if that block had decayed instead.
+13. **Should `read_at` have a limit, as `read` does?** `read_at("film", 0, 1 << 56)`, for "all the rest" of a file with 256 TiB of holes on a card of 8 MiB, ended the program for lack of memory.
+
+For whoever fixes the first review's bug 2: with only inline data on, that downgrade is quadratic even when it succeeds. With 20,000 directories it read 9.6 GiB, against 85 MiB with every feature on.
