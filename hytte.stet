@@ -15,6 +15,7 @@ import ./layout/features { Flags, can_preserve, can_understand }
 import ./layout/fields
 import ./layout/records { Record }
 import ./storage/headers
+import ./storage/space { Space }
 import ./storage/transactions { Transaction, is_cleared_to_write }
 import ./storage/views { View }
 
@@ -29,6 +30,16 @@ claim never uses Card.write except [
 ]
 
 claim never uses Transaction.begin except [Volume.begin]
+
+// Apart from the headers and the bitmap, all that's read goes through a view, which stays on the
+// volume.
+claim never uses Card.read except [
+  headers.read,
+  headers.format,
+  Space.load,
+  View.read_block,
+  View.read_blocks,
+]
 
 // A feature is only turned on when someone asks, and only turned off once nothing uses it.
 claim never uses Transaction.turn_on except [Volume.enable]

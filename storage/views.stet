@@ -20,6 +20,11 @@ pub type View {
   claim if @generation is :first { not @uses_indexes }
   claim every pointer, block in @cache { blocks.checksum(block) == pointer.checksum }
 
+  // Wherever a pointer leads, the card is only asked for the volume's own blocks.
+  claim every pub method {
+    before Card.read(first, into) { first * 4096 + into.size <= old @header.block_count * 4096 }
+  }
+
 pub fn View.new(generation: Generation, take header: Header) -> View {
   uses_indexes = generation.knows(:directory_indexes) and header.flags.has(:directory_indexes)
   View { generation, header, uses_indexes }

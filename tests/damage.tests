@@ -238,9 +238,7 @@ test "forged parts never make a listing or a join panic" (seed: u32) {
     force_checksum(edit bytes, root.checksum)
     with Card = edit card {
       laptop = hytte.mount(:third)
-
-      // As for any call, the card fails the read if a forged pointer leads off it.
-      _ = laptop.split_files() catch :damaged(_) | :card_failed { [] }
+      _ = laptop.split_files() catch :damaged(_) { [] }
       for number in 1..=5 {
         _ = laptop.join("film.00{number}") catch _ { "" }
       }

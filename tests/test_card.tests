@@ -19,7 +19,8 @@ pub TestCard is Card {
   fn block_count(self) -> Size { @size }
 
   fn read(edit self, first_block: Size, edit into: [u8]) -> Card.read {
-    if first_block + into.size / block_size > @size or @reads_left == 0 { return :failed }
+    if first_block + into.size / block_size > @size { panic("a read is off the card") }
+    if @reads_left == 0 { return :failed }
 
     @reads_left = @reads_left.map(left => left - 1)
     into.fill(0)
