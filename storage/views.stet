@@ -46,6 +46,7 @@ pub fn View.read_block(edit self, pointer: Pointer) -> List<u8> {
   claim if succeeds and not pointer.is_hole() { blocks.checksum(result) == pointer.checksum }
 
   if pointer.is_hole() { return blocks.zeros(1) }
+  if not @has_block(pointer.block) { fail Error.damaged("a pointer leads outside the volume") }
 
   if @unwritten.get(pointer.block) is some(block) {
     verify(pointer, block)  // If the bitmap is wrong, an older pointer may lead here too.
@@ -69,7 +70,8 @@ pub fn View.read_unless_decayed(edit self, pointer: Pointer) -> List<u8>? {
       and blocks.checksum(block) != pointer.checksum
   }
 
-  // A block that's held in memory can't decay. If it doesn't match, it has another owner.
+  // Only a block on the card can decay. If one that's held in memory doesn't match, it has another
+  // owner.
   if not @is_on_card(pointer) { return @read_block(pointer) }
 
   some(@read_block(pointer)) catch :damaged(_) { none }
@@ -103,8 +105,10 @@ pub fn View.read_blocks(edit self, pointers: [Pointer], edit into: [u8]) {
 }
 
 fn View.is_on_card(self, pointer: Pointer) -> Bool {
-  not pointer.is_hole() and not @unwritten.has(pointer.block)
+  not pointer.is_hole() and @has_block(pointer.block) and not @unwritten.has(pointer.block)
 }
+
+fn View.has_block(self, block: u32) -> Bool { block < @header.block_count }
 
 fn verify(pointer: Pointer, block: [u8]) {
   if blocks.checksum(block) != pointer.checksum {
