@@ -33,6 +33,14 @@ pub fn make_album(volume: Volume, album: Str, count: Int) {
   for number in 0..count { volume.write(photo(album, number), "") }
 }
 
+// A directory's block holds 107 of these.
+pub fn camera_photo(number: Int) -> Text { "DCIM/IMG_{number.zero_pad(5)}.jpg" }
+
+pub fn take_photos(volume: Volume, count: Int) {
+  volume.make_directory("DCIM")
+  for number in 0..count { volume.write(camera_photo(number), "x") }
+}
+
 // Leaves no room for even one more block.
 pub fn fill_card(volume: Volume) {
   volume.write("filler", "")
