@@ -1,8 +1,9 @@
 // A card that has worn out still answers questions.
 
-import hytte { Generation, Volume }
+import hytte { Generation }
 import hytte/device { Card }
 import ./helpers { fresh, make_album, photo }
+import ./questions { Question, answer_to }
 import ./test_card { TestCard }
 
 fn photo_path(number: Int) -> Text { "album/p{number.zero_pad(3)}.jpg" }
@@ -57,23 +58,6 @@ test "a card that fails partway through saving an index loses nothing" {
   }
 
   expect requests > 7
-}
-
-type Question = stat | list | read | read_at | field | index_state
-
-fn answer_to(question: Question, volume: Volume, path: Str) -> Text {
-  {
-    match question {
-      :stat => volume.stat(path).map(kind => "{kind}") else "none"
-      :list => "{volume.list(path)}"
-      :read => volume.read(path).utf8_lossy()
-      :read_at => volume.read_at(path, 1, 3).utf8_lossy()
-      :field => volume.field(path, 0x4000).map(value => value.utf8_lossy()) else "none"
-      :index_state => "{volume.index_state(path)}"
-    }
-  } catch problem {
-    "{problem}"
-  }
 }
 
 // A read-only mount makes just the reads that its answer needs, and fails if one of those does.
