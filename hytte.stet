@@ -35,6 +35,7 @@ claim never uses Transaction.begin except [Volume.begin]
 // volume.
 claim never uses Card.read except [
   headers.read,
+  headers.read_either,
   headers.format,
   Space.load,
   View.read_block,
@@ -96,20 +97,25 @@ pub fn format(generation: Generation, with_features: [Feature] = []) fails Error
   headers.format(Flags.of(with_features))
 }
 
-// Reads the two headers, and nothing else. With `read_only`, the driver never writes at all.
+// Reads the two headers, and nothing else. If the card can only read one, questions go by that, and
+// changes fail. With `read_only`, the driver never writes at all.
 pub fn mount(generation: Generation, read_only: Bool = false) -> Volume fails Error uses Card {
   claim never uses Card.write
-  claim Card.read.calls.size <= 1
-  claim before Card.read(first_block, into) { first_block == 0 and into.size == 8192 }
+  claim Card.read.calls.size <= 3
+  claim before Card.read(first_block, into) { first_block * 4096 + into.size <= 8192 }
+  claim before Card.read(_, _) {
+    every Card.read(_, both) returned answer { both.size < 8192 or answer is not :done }
+  }
+
   claim if succeeds {
     (result.generation, result.read_only) == (generation, read_only)
   }
 
   claim if succeeds {
-    last headers.read returned found and can_understand(generation, found.header.flags)
+    last headers.read_either returned header and can_understand(generation, header.flags)
   }
 
-  _ = headers.read(generation)
+  _ = headers.read_either(generation)
   Volume { generation, read_only }
 }
 
@@ -117,14 +123,14 @@ pub fn mount(generation: Generation, read_only: Bool = false) -> Volume fails Er
 pub fn access(generation: Generation) -> Access fails Error uses Card {
   claim never uses Card.write
   claim if succeeds {
-    last Card.read(0, copies) returned :done
+    last headers.readable_copies returned copies
       and headers.copy_that_counts(copies) is some(block)
       and (result is :read_write) == can_preserve(generation, headers.flags_in(block))
       and (result is :refused) == not can_understand(generation, headers.flags_in(block))
   }
 
-  found = headers.read(generation) catch :refused { return :refused }
-  found.header.flags.access_for(generation)
+  header = headers.read_either(generation) catch :refused { return :refused }
+  header.flags.access_for(generation)
 }
 
 // The features that are turned on, of those that this driver knows.

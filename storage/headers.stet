@@ -39,6 +39,7 @@ pub data Header {
 // A copy lags if the last change was interrupted, or if it has decayed.
 pub data Found { header: Header, lagging_copy: Size? }
 
+// A change needs both copies, since one that can't be read may be the newer.
 pub fn read(generation: Generation) -> Found {
   claim if succeeds { can_understand(generation, result.header.flags) }
   claim if succeeds {
@@ -55,7 +56,30 @@ pub fn read(generation: Generation) -> Found {
 
   copies = read_copies()
   bytes = newest_intact(copies) else fail Error.not_formatted
+  lagging_copy = copies.chunks(block_size).list().find_where(other => other != bytes)
+  Found { header: decode_for(generation, bytes), lagging_copy }
+}
 
+// A question makes do with one copy, if the card can't read the other.
+pub fn read_either(generation: Generation) -> Header {
+  claim if succeeds { can_understand(generation, result.flags) }
+  claim if succeeds {
+    last readable_copies returned copies
+      and copy_that_counts(copies) is some(block)
+      and holds(block, result)
+  }
+
+  claim if fails :refused {
+    last readable_copies returned copies
+      and copy_that_counts(copies) is some(block)
+      and not can_understand(generation, flags_in(block))
+  }
+
+  copies = readable_copies()
+  decode_for(generation, newest_intact(copies) else fail Error.not_formatted)
+}
+
+fn decode_for(generation: Generation, bytes: [u8]) -> Header {
   // The flags come first, since a feature that this driver lacks may lay the rest out differently.
   flags = decode_flags(bytes)
   if flags.access_for(generation) is :refused { fail Error.refused }
@@ -65,8 +89,7 @@ pub fn read(generation: Generation) -> Found {
     fail Error.damaged("the volume doesn't fit the card")
   }
 
-  lagging_copy = copies.chunks(block_size).list().find_where(other => other != bytes)
-  Found { header, lagging_copy }
+  header
 }
 
 // Has to come before a change, which may overwrite blocks that the lagging copy leads to.
@@ -111,6 +134,26 @@ pub fn format(flags: Flags) {
 fn read_copies() -> List<u8> {
   if Card.block_count() < header_copies { fail Error.not_formatted }
   blocks.read(0, header_copies)
+}
+
+// Has zeros in place of a copy that the card can't read.
+fn readable_copies() -> List<u8> {
+  claim if succeeds {
+    (last Card.read(0, copies) returned :done and copies == result)
+      or (result.size == 8192 and is_as_read(0, result[..4096]) and is_as_read(1, result[4096..]))
+  }
+
+  read_copies() catch :card_failed {
+    copies = read_or_zeros(0) + read_or_zeros(1)
+
+    // The copy that couldn't be read may be intact, so this doesn't show that there's no volume.
+    if newest_intact(copies) is none { fail Error.card_failed }
+    copies
+  }
+}
+
+fn read_or_zeros(block: Size) -> List<u8> {
+  blocks.read(block, 1) catch :card_failed { blocks.zeros(1) }
 }
 
 fn newest_intact(copies: [u8]) -> [u8]? {
@@ -186,6 +229,14 @@ pub spec fn card_has_no_volume() -> Bool {
     and copies.size == 8192
     and not is_header(copies[..4096])
     and not is_header(copies[4096..])
+}
+
+// These are the card's own bytes, or else it didn't give that block back, and they're no header.
+spec fn is_as_read(number: Size, block: [u8]) -> Bool {
+  (any Card.read(first, bytes) returned :done { first == number and bytes == block })
+    or (Card.read(number, _) called
+      and Card.read(number, _) never returned :done
+      and not is_header(block))
 }
 
 pub spec fn copy_that_counts(copies: [u8]) -> [u8]? {

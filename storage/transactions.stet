@@ -55,8 +55,8 @@ pub fn Transaction.begin(generation: Generation) -> Transaction {
   }
 }
 
-// The header was read during this call, and when it was last read, it had no feature that this
-// generation can't preserve.
+// Both copies of the header were read during this call, and when they were last read, it had no
+// feature that this generation can't preserve.
 pub spec fn is_cleared_to_write(generation: Generation) -> Bool {
   last headers.read returned found and can_preserve(generation, found.header.flags)
 }
