@@ -1,10 +1,16 @@
 // A directory's block that has decayed, or that the card can't read, only hides its own names.
 
-import hytte { Generation }
+import hytte { Generation, Volume }
+import random
+import xxh
 import hytte/device { Card }
+import ../driver/paths
 import ../layout/pointer { Pointer }
+import ../layout/records { Record }
 import ../storage/blocks
-import ./helpers { camera_photo, fresh, record_of, take_photos }
+import ../storage/transactions { Transaction }
+import ./audit { audit }
+import ./helpers { camera_photo, fresh, make_album, photo, picture, record_of, take_photos }
 import ./test_card { TestCard }
 
 type Fault = decayed | unreadable
@@ -16,15 +22,16 @@ fn Fault.strike(self, edit card: TestCard, block: Int) {
   }
 }
 
-fn Fault.stops(self, call: fn() fails hytte.Error) -> Bool {
-  call() catch problem {
-    return if self is :decayed { problem is :damaged(_) } else { problem is :card_failed }
-  }
+fn Fault.explains(self, problem: hytte.Error) -> Bool {
+  if self is :decayed { problem is :damaged(_) } else { problem is :card_failed }
+}
 
+fn Fault.stops(self, call: fn() fails hytte.Error) -> Bool {
+  call() catch problem { return @explains(problem) }
   false
 }
 
-// The directory has to have from 2 to 512 blocks.
+// One of the blocks just below the top of the directory's tree.
 fn block_of(directory: Str, position: Int) -> Int {
   Pointer.load(blocks.read(record_of(directory).tree.root.block, 1), position * 8).block
 }
@@ -78,4 +85,126 @@ test "with no index, the photos on both sides of a decayed block are read"
       expect hytte.mount(generation).read(camera_photo(number)) fails :damaged(_)
     }
   }
+}
+
+type Change = write | caption | copy_out | move_out | remove | create
+
+// `sound` has the paths that aren't in the bad block, and is brought up to date.
+fn Change.make(self, volume: Volume, path: Text, turn: Int, edit sound: Set<Text>) {
+  match self {
+    :write => volume.write(path, "")
+    :caption => volume.set_field(path, 0x4000, picture(turn, 700))
+    :copy_out => volume.copy_file(path, "best/{turn}")
+    :move_out => volume.rename(path, "best/{turn}")
+    :remove => volume.remove(path)
+    :create => volume.write(photo("jul", 100 + turn), "")
+  }
+
+  if self is :move_out | :remove { _ = sound.swap_remove(path) }
+  if self is :create { sound.add(photo("jul", 100 + turn)) }
+}
+
+test "whichever block is bad, and whoever changes the directory, only that block's names are lost" (
+  seed: u32,
+) {
+  set_time_limit(120s)
+  var rng = random.new(seed), card = TestCard { size: 60 }
+  (count, fault) = (15 + rng.below(42), Fault.all[rng.below(2)])
+  position = rng.below(count.ceil_div(14))
+  block = with Card = edit card {
+    maker =
+      fresh(Generation.all[rng.below(3)], if rng.below(4) > 0 { [:directory_indexes] } else { [] })
+    maker.make_directory("best")
+    make_album(maker, "jul", count)
+    block_of("jul", position)
+  }
+
+  intact = copy card.blocks.get(block) else panic("it's in use")
+  fault.strike(edit card, block)
+  hidden = numbers_in(position * 14, min(position * 14 + 14, count)).map(n => photo("jul", n))
+  var sound =
+    Set.of(numbers_in(0, count).map(n => photo("jul", n)).filter(path => not hidden.has(path)))
+  with Card = edit card {
+    for turn in 0..6 {
+      volume = hytte.mount(Generation.all[rng.below(3)])
+      path = copy rng.choice(sound.keys()) else break
+      change = Change.all[rng.below(Change.all.size)]
+
+      change.make(volume, path, turn, edit sound) catch problem {
+        // The others may need the directory's last block, or to know that a name is free.
+        expect change is not :write | :copy_out and fault.explains(problem)
+      }
+
+      for generation in Generation.all {
+        reader = hytte.mount(generation)
+        for name in sound { expect reader.stat(name) == :file(0) }
+        name = hidden[rng.below(hidden.size)]
+        expect fault.stops(() => _ = reader.stat(name))
+          and fault.stops(() => reader.write(name, ""))
+        expect fault.stops(() => _ = reader.list("jul"))
+      }
+    }
+  }
+
+  // With the block restored, nothing turns out to have been lost, or made twice.
+  card.blocks[block] = intact
+  card.unreadable_block = none
+  with Card = edit card {
+    expect audit().keys().count(path => path.starts_with("/jul/")) == sound.size + hidden.size
+  }
+}
+
+test "an index that leads to a bad block first still finds a name with the same hash" {
+  expect xxh.xxh32("78420.jpg") == xxh.xxh32("119824.jpg")
+  var card = TestCard { size: 60 }
+  block = with Card = edit card {
+    camera = fresh(:second, [:directory_indexes])
+    camera.write("78420.jpg", "")
+    for number in 0..30 { camera.write(photo("", number), "") }
+    camera.write("119824.jpg", "x")
+    block_of("", 0)
+  }
+
+  fault = each(Fault.all)
+  fault.strike(edit card, block)
+  with Card = edit card {
+    camera = hytte.mount(:second)
+    expect camera.read("119824.jpg") == "x".bytes
+    expect fault.stops(() => _ = camera.stat("78420.jpg"))
+    expect camera.stat("no") is none  // The index is current, so it can't be in the bad block.
+  }
+}
+
+// The album's 515 blocks lie under two blocks of pointers.
+test "a bad block of pointers only hides the names below it" {
+  var card = TestCard { size: 1100 }
+  position = each(0, 1)
+  block = with Card = edit card {
+    fresh(:first).make_directory("jul")
+    all = List.filled_by(515 * 14, n => Record { kind: :file, name: n.zero_pad(250) })
+    var tx = Transaction.begin(:first)
+    paths.replace_records(edit tx, ["jul"], record_of("jul"), all)
+    tx.commit()
+    block_of("jul", position)
+  }
+
+  fault = each(Fault.all)
+  fault.strike(edit card, block)
+  with Card = edit card {
+    frame = hytte.mount(:first)
+    ends = [photo("jul", 512 * 14 - 1), photo("jul", 512 * 14)]
+    expect fault.stops(() => _ = frame.stat(ends[position]))
+    expect frame.stat(ends[1 - position]) == :file(0)
+  }
+}
+
+test "a name that may be in a block that can't be read is a card failure, beside decay too"
+    with Card = TestCard { size: 60 } {
+  frame = fresh(:first)
+  make_album(frame, "jul", 42)
+  unreadable = each(0, 1)
+  Card.flip_a_bit(block_of("jul", 1 - unreadable))
+  Card.unreadable_block = block_of("jul", unreadable)
+  expect frame.stat(photo("jul", 41)) == :file(0)
+  expect frame.stat("jul/no") fails :card_failed
 }
