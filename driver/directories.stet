@@ -127,7 +127,13 @@ fn Directory.current_index(self, edit tx: Transaction) -> Index {
   if @index is :current(index) { return index }
 
   var leads = List<Lead>()
-  @each_encoded(edit tx.view, (block, bytes) => leads.push(Lead.to(records.name_of(bytes), block)))
+  @each_encoded(edit tx.view, (block, bytes) => {
+    leads.push(Lead.to(records.name_of(bytes), block))
+  }) catch :card_failed {
+    // The call itself doesn't need that block, so it does without the index, as it would for decay.
+    fail Error.damaged("a directory can't be indexed")
+  }
+
   @index.free(edit tx)
   indexes.build(edit tx, leads)
 }
@@ -149,15 +155,39 @@ pub fn Directory.find(edit self, edit view: View, name: Str) -> Slot? {
 }
 
 fn Directory.find_by(self, index: Index, edit view: View, name: Str) -> Slot? {
-  for block in index.blocks_for(edit view, name) {
-    if find_in_block(block, @read_block(edit view, block), name) is some(slot) { return slot }
-  }
-
-  none
+  @find_among(index.blocks_for(edit view, name), edit view, name)
 }
 
 fn Directory.find_by_scan(self, edit view: View, name: Str) -> Slot? {
-  @scan(edit view, (block, packed) => find_in_block(block, packed, name))
+  var searched = 0
+  @scan(edit view, (block, packed) => {
+    found = find_in_block(block, packed, name)
+    searched = block + 1
+    found
+  }) catch _ {
+    // One bad block fails a whole request, so the rest are read one at a time.
+    @find_among(List.filled_by(@block_count - searched, at => searched + at), edit view, name)
+  }
+}
+
+// Passes over a bad block, and only fails for it if no other has the name.
+fn Directory.find_among(self, blocks: [Size], edit view: View, name: Str) -> Slot? {
+  claim if succeeds and result is none {
+    every block in blocks { find_in_block(block, _, name) returned none }
+  }
+
+  var trouble: Error? = none
+  for block in blocks {
+    found = find_in_block(block, @read_block(edit view, block), name) catch problem {
+      if trouble is not some(:card_failed) { trouble = problem }
+      continue
+    }
+
+    if found is not none { return found }
+  }
+
+  if trouble is some(problem) { fail problem }
+  none
 }
 
 pub fn Directory.records(self, edit view: View) -> List<Record> {
