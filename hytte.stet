@@ -49,6 +49,7 @@ claim never uses Transaction.downgrade_flags except [downgrades.downgrade]
 // A directory can only be edited on a trail, since the others here have no transaction.
 claim never uses Directory.open except [
   Trail.open,
+  Trail.move_to,
   paths.find,
   directories.children_of,
   directories.index_of,

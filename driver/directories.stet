@@ -21,6 +21,7 @@ pub unique type Directory {
   tree: Tree,
   block_count: Size,
   pub readonly index: indexes.Status,
+  located: Map<List<u8>, Size>? = none,  // Each name's block, once `locate_names` has been called.
 }
   // An index is only trusted at the revision that it was made for, and only searched if it's
   // trusted.
@@ -31,6 +32,9 @@ pub unique type Directory {
   claim every pub method {
     before Card.write(_, _) { keeps_its_header() }
   }
+
+// What closing the directory would save.
+pub spec fn Directory.contents(self) -> (Record, Tree, Size) { (@record, @tree, @block_count) }
 
 // A record, and where it is. It's good until its directory is next edited.
 pub type Slot { pub readonly record: Record, block: Size, from: Size, to: Size }
@@ -151,7 +155,25 @@ pub fn Directory.find(edit self, edit view: View, name: Str) -> Slot? {
     }
   }
 
+  if @located is some(blocks) and blocks.get(name) is some(block) {
+    if @find_among([block], edit view, name) is some(slot) { return slot }
+  }
+
   @find_by_scan(edit view, name)
+}
+
+// Reads the directory once, so that later searches are quick even with no current index.
+pub fn Directory.locate_names(edit self, edit view: View) {
+  if @index is :current(_) or @located is not none { return }
+
+  var blocks = Map<List<u8>, Size>()
+  @each_encoded(edit view, (block, bytes) => blocks[records.name_of(bytes)] = block)
+  @located = blocks
+}
+
+fn Directory.note_added(edit self, edit tx: Transaction, name: [u8], block: Size) {
+  @index.note_added(edit tx, name, block)
+  if edit @located is some(blocks) { blocks[name] = block }
 }
 
 fn Directory.find_by(self, index: Index, edit view: View, name: Str) -> Slot? {
@@ -229,7 +251,7 @@ pub fn Directory.add(edit self, edit tx: Transaction, record: Record) {
 
   @write_block(edit tx, block, packed)
   @block_count = block + 1
-  @index.note_added(edit tx, record.name, block)
+  @note_added(edit tx, record.name, block)
 }
 
 pub fn Directory.replace(edit self, edit tx: Transaction, slot: Slot, record: Record) {
@@ -318,7 +340,7 @@ fn Directory.top_up(edit self, edit tx: Transaction, block: Size, packed: [u8]) 
 
     name = records.name_of(donor[moved..])
     @index.note_removed(edit tx, name, last)
-    @index.note_added(edit tx, name, block)
+    @note_added(edit tx, name, block)
     moved += length
   }
 
@@ -327,13 +349,21 @@ fn Directory.top_up(edit self, edit tx: Transaction, block: Size, packed: [u8]) 
 }
 
 // Packs the directory afresh in one pass, which is quicker than replacing records one by one.
-pub fn Directory.replace_all(edit self, edit tx: Transaction, all: [Record]) {
+// `listed` is the directory as it was when the records were read from it.
+pub fn Directory.replace_all(edit self, edit tx: Transaction, listed: Record, all: [Record]) {
+  claim if succeeds { @record == listed and old @tree == listed.tree }
   claim if succeeds {
     @block_count == pack(all).size
       and every block, packed in pack(all) { Directory.write_block(_, _, block, packed) returned _ }
   }
 
+  // Records from any other listing would undo changes, and put back old revisions.
+  if @record != listed or @tree != listed.tree {
+    fail Error.damaged("two directories have the same path")
+  }
+
   if @index is :current(index) { @index = :stale(index.tree) }
+  @located = none
   trees.truncate(edit tx, edit @tree, 0)
 
   blocks = pack(all)

@@ -8,10 +8,11 @@ import ../layout/records { Record, keeps_other_unknown_fields, keeps_unknown_fie
 import ../storage/transactions { Transaction, keeps_its_header }
 import ../storage/trees
 import ../storage/views { View }
-import ./directories
+import ./directories { Directory }
 import ./files
 import ./parts { Origin }
 import ./paths
+import ./trails { Trail }
 import ./walks { Visit, Walk }
 
 // A file that was too large, and the paths of the files that now hold its bytes, in order.
@@ -26,23 +27,42 @@ pub fn downgrade(edit tx: Transaction, target: Generation) -> List<Split> {
     keeps_unknown_flags(old tx.view.generation, old tx.flags, tx.flags)
   }
 
-  claim before rewrite_directory(_, _, directory, children, _, _) {
-    last directories.children_of(_, directory) returned listed and listed == children
-  }
+  claim before rewrite_directory(_, _, visit, _, _) { is_last_listing(visit) }
 
   var splits = List<Split>()
   if tx.flags.access_for(target) is :read_write { return splits }
 
   // The walk reads the volume as it was, which stays intact until the commit.
   var walk = Walk.new(tx.root)
-  while walk.next(edit tx.view) is some(Visit { path, directory, children }) {
-    if children.any(child => obstacle(tx.view, child, target) is not none) {
-      splits.append(rewrite_directory(edit tx, path, directory, children, target, splits.size))
+  var next = next_in_the_way(edit walk, edit tx.view, target)
+  if next is not none {
+    var trail = Trail.open(edit tx, [])
+    while next is some(visit) {
+      invariant trail.starts_at(tx.root) and if next is some(due) { is_last_listing(due) }
+
+      trail.move_to(edit tx, paths.parse(visit.path))
+      splits.append(rewrite_directory(edit tx, edit trail.directory, visit, target, splits.size))
+      next = next_in_the_way(edit walk, edit tx.view, target)
     }
+
+    trail.save(edit tx)
   }
 
   tx.downgrade_flags(target)
   splits
+}
+
+fn next_in_the_way(edit walk: Walk, edit view: View, target: Generation) -> Visit? {
+  claim if succeeds and result is some(visit) { is_last_listing(visit) }
+
+  loop {
+    visit = try walk.next(edit view)
+    if visit.children.any(child => obstacle(view, child, target) is not none) { return visit }
+  }
+}
+
+spec fn is_last_listing(visit: Visit) -> Bool {
+  last directories.children_of(_, visit.directory) returned listed and listed == visit.children
 }
 
 fn obstacle(view: View, record: Record, target: Generation) -> Feature? {
@@ -52,20 +72,18 @@ fn obstacle(view: View, record: Record, target: Generation) -> Feature? {
 
 fn rewrite_directory(
   edit tx: Transaction,
-  path: Str,
-  directory: Record,
-  children: [Record],
+  edit opened: Directory,
+  visit: Visit,
   target: Generation,
   earlier_splits: Size,
 ) -> List<Split> {
-  proved require not tx.is_root_out
-  claim if succeeds { not tx.is_root_out }
   claim before Card.write(_, _) { keeps_its_header() }
-  claim before paths.replace_records(_, _, listed, all) {
-    listed == directory
-      and every child in children { is_carried_into(all, child, old tx.view.generation) }
+  claim before Directory.replace_all(_, _, listed, all) {
+    listed == visit.directory
+      and every child in visit.children { is_carried_into(all, child, old tx.view.generation) }
   }
 
+  Visit { path, directory, children } = visit
   var rewritten = List<Record>(), splits = List<Split>(), room_needed = 0
   var taken = Set.of(children.map(child => copy child.name))
   for done, child in children {
@@ -101,7 +119,7 @@ fn rewrite_directory(
     }
   }
 
-  paths.replace_records(edit tx, paths.parse(path), directory, rewritten)
+  opened.replace_all(edit tx, directory, rewritten)
   splits
 }
 

@@ -158,15 +158,12 @@ pub fn replace_records(edit tx: Transaction, names: [Str], listed: Record, all: 
   proved require not tx.is_root_out
   claim if succeeds { not tx.is_root_out }
   claim before Trail.save(trail, _) {
-    last Directory.replace_all(directory, _, all) returned _
+    last Directory.replace_all(directory, _, listed, all) returned _
       and identical(trail.directory, directory)
       and directory.record == listed
   }
 
   var trail = Trail.open(edit tx, names)
-
-  // Records from any other listing would undo changes, and put back old revisions.
-  if trail.directory.record != listed { fail Error.damaged("two directories have the same path") }
-  trail.directory.replace_all(edit tx, all)
+  trail.directory.replace_all(edit tx, listed, all)
   trail.save(edit tx)
 }

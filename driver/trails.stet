@@ -15,15 +15,56 @@ pub fn Trail.open(edit tx: Transaction, names: [Str]) -> Trail {
   claim if succeeds { tx.is_root_out and result.starts_at(tx.root) }
 
   root = tx.check_out_root()
-  var directory = Directory.open(tx.view, root), above = List<(Directory, Slot)>()
-  for name in names {
-    invariant leads_down(tx.root, above, directory.record)
+  var trail = Trail { above: [], directory: Directory.open(tx.view, root) }
+  trail.descend(edit tx, names)
+  trail
+}
 
-    slot = directory.find(edit tx.view, name) else fail Error.missing
-    above.push((replace(edit directory, Directory.open(tx.view, slot.record)), slot))
+// Saves only the directories that aren't on the new path. So a change that edits many, in the order
+// of a walk, opens and saves each of them once.
+pub fn Trail.move_to(edit self, edit tx: Transaction, names: [Str]) {
+  proved require @starts_at(tx.root)
+  claim if succeeds { @starts_at(tx.root) }
+  claim before Card.write(_, _) { keeps_its_header() }
+
+  // An edited directory is either saved, or stays open.
+  claim before Trail.climb_to(trail, _, _) { identical(trail, old self) }
+  claim if succeeds {
+    if last Trail.climb_to(climbed, _, _) returned _ {
+      @keeps_edits_of(climbed)
+    } else {
+      @keeps_edits_of(old self)
+    }
   }
 
-  Trail { above, directory }
+  var shared = 0
+  while @above.get(shared) is some((_, slot)) and names.get(shared) == slot.record.name {
+    shared += 1
+  }
+
+  if shared < @above.size {
+    @climb_to(edit tx, shared)
+
+    // It may come back here once for each of this directory's names.
+    if shared < names.size { @directory.locate_names(edit tx.view) }
+  }
+
+  @descend(edit tx, names[shared..])
+}
+
+fn Trail.descend(edit self, edit tx: Transaction, names: [Str]) {
+  proved require @starts_at(tx.root)
+  claim if succeeds { @starts_at(tx.root) }
+
+  // The directories that were open stay on the trail, with their edits.
+  claim if succeeds { @keeps_edits_of(old self) }
+
+  for name in names {
+    invariant @starts_at(tx.root) and @keeps_edits_of(old self)
+
+    slot = @directory.find(edit tx.view, name) else fail Error.missing
+    @above.push((replace(edit @directory, Directory.open(tx.view, slot.record)), slot))
+  }
 }
 
 pub fn Trail.save(take self, edit tx: Transaction) {
@@ -31,22 +72,7 @@ pub fn Trail.save(take self, edit tx: Transaction) {
   claim before Card.write(_, _) { keeps_its_header() }
   claim if old tx.holds_every_block { Card.write never called }
 
-  // What's closed is the directory as it was edited, and then each parent once it has its child.
-  claim before Directory.close(directory, _) {
-    Directory.close.calls.size == Directory.replace.calls.size
-      and if last Directory.replace(parent, _, _, _) returned _ {
-        identical(directory, parent)
-      } else {
-        identical(directory, @directory)
-      }
-  }
-
-  // Each new record takes the place of the one that its directory was opened from.
-  claim before Directory.replace(_, _, slot, record) {
-    last Directory.close(child, _) returned closed
-      and (child.record, closed) == (slot.record, record)
-  }
-
+  claim before Directory.close(directory, _) { is_next_to_close(directory, @directory) }
   claim if succeeds {
     last Directory.close(top, _) returned closed and (top.record, closed) == (old tx.root, tx.root)
   }
@@ -55,24 +81,57 @@ pub fn Trail.save(take self, edit tx: Transaction) {
     Directory.close.calls.size == @above.size + 1 and not tx.is_root_out
   }
 
-  var above = take @above, directory = take @directory
-  spec depth = above.size
-  while above.pop() is some((parent, slot)) {
-    invariant leads_down(tx.root, above, directory.record)
-    invariant Directory.close.calls.size == depth - above.size
-    invariant Directory.replace.calls.size == depth - above.size
-    invariant if last Directory.replace(edited, _, _, _) returned _ {
-      identical(directory, edited)
-    } else {
-      identical(directory, old @directory)
-    }
+  @climb_to(edit tx, 0)
+  root = (take @directory).close(edit tx)
+  tx.check_in_root(root)
+}
 
-    record = replace(edit directory, parent).close(edit tx)
-    directory.replace(edit tx, slot, record)
+// Saves directories into their parents, until only `depth` are left above.
+fn Trail.climb_to(edit self, edit tx: Transaction, depth: Size) {
+  proved require @starts_at(tx.root)
+  claim if succeeds { @starts_at(tx.root) }
+  claim if old tx.holds_every_block { Card.write never called }
+
+  // What's closed is the directory as it was edited, and then each parent once it has its child.
+  claim before Directory.close(directory, _) { is_next_to_close(directory, old @directory) }
+  claim if succeeds { is_next_to_close(@directory, old @directory) }
+
+  // Each new record takes the place of the one that its directory was opened from.
+  claim before Directory.replace(_, _, slot, record) {
+    last Directory.close(child, _) returned closed
+      and (child.record, closed) == (slot.record, record)
   }
 
-  root = directory.close(edit tx)
-  tx.check_in_root(root)
+  claim if succeeds {
+    @above.size == min(depth, old @above.size)
+      and Directory.close.calls.size == old @above.size - @above.size
+  }
+
+  while @above.size > depth and @above.pop() is some((parent, slot)) {
+    invariant @starts_at(tx.root) and @above.size >= min(depth, old @above.size)
+    invariant Directory.close.calls.size == old @above.size - @above.size
+    invariant is_next_to_close(@directory, old @directory)
+
+    record = replace(edit @directory, parent).close(edit tx)
+    @directory.replace(edit tx, slot, record)
+  }
+}
+
+spec fn is_next_to_close(directory: Directory, lowest: Directory) -> Bool {
+  Directory.close.calls.size == Directory.replace.calls.size
+    and if last Directory.replace(parent, _, _, _) returned _ {
+      identical(directory, parent)
+    } else {
+      identical(directory, lowest)
+    }
+}
+
+spec fn Trail.keeps_edits_of(self, earlier: Trail) -> Bool {
+  depth = earlier.above.size
+  depth <= @above.size
+    and identical(@above[..depth], earlier.above[..])
+    and (if depth < @above.size { @above[depth].0.contents() } else { @directory.contents() })
+      == earlier.directory.contents()
 }
 
 pub spec fn Trail.starts_at(self, root: Record) -> Bool {
