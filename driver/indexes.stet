@@ -1,7 +1,7 @@
 // A directory's index: a hash table on the card that says which block each name is in.
 
 import xxh
-import ../device { block_size }
+import ../device { Card, block_size }
 import ../failure { Error }
 import ../layout/fields { ApplicationTag, index_tag }
 import ../layout/pointer { Tree, tree_size }
@@ -117,6 +117,9 @@ fn Lead.in_cell(cell: u64) -> Lead? {
 
 // Lays the table out in memory, at most half full, and writes it in one pass.
 pub fn build(edit tx: Transaction, leads: [Lead]) -> Index {
+  // Only the commit knows whether there's room for it, and until then it mustn't wear the card.
+  claim Card.write never called
+
   bits = max(min_bits, u64(2 * leads.size).bit_width())
   var index = Index { tree: Tree {}, bits, count: u32(leads.size) }
   var cells = List.filled(index.cell_count() * cell_size, u8(0))

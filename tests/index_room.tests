@@ -1,9 +1,12 @@
 // An index that doesn't fit costs a change no writes.
 
-import hytte { Volume }
+import hytte { Generation, IndexState, Volume }
 import hytte/device { Card }
-import ./helpers { camera_photo, fresh, sevens, take_photos }
+import ./audit { Item, audit }
+import ./helpers { camera_photo, fresh, sevens, take_photos, used_blocks }
 import ./test_card { TestCard }
+
+with Card = TestCard { size: 620 }
 
 // Adds to a film until not one more block fits, and returns its size.
 fn fill_with_film(frame: Volume) -> Size {
@@ -33,5 +36,60 @@ test "captions don't wear out a card that's too full for the index" {
 
     laptop.remove("film")
     expect laptop.read(camera_photo(0)) == "x".bytes and laptop.index_state("DCIM") == :current
+  }
+}
+
+type Change = caption | create | overwrite | copy_in | copy_out | move_out | remove | make_directory
+
+fn Change.make(self, volume: Volume) {
+  match self {
+    :caption => volume.set_field(camera_photo(0), 0x4000, "Jul")
+    :create => volume.write("DCIM/new", sevens(8 * 4096))
+    :overwrite => volume.write("DCIM/clip", sevens(8 * 4096))
+    :copy_in => volume.copy_file("best/clip", "DCIM/new")
+    :copy_out => volume.copy_file("DCIM/clip", "new")
+    :move_out => volume.rename(camera_photo(0), "best/new")
+    :remove => volume.remove("DCIM/clip")
+    :make_directory => volume.make_directory("DCIM/new")
+  }
+}
+
+data Outcome { written: Int, used: Int, index: IndexState, items: Map<Text, Item> }
+
+// Returns none if the change doesn't fit.
+fn Change.outcome(self, generation: Generation) -> Outcome? {
+  var card = TestCard { size: Card.size, blocks: Card.blocks }
+  with Card = edit card {
+    @make(hytte.mount(generation)) catch :full { return none }
+    Outcome {
+      written: Card.blocks_written,
+      used: used_blocks(),
+      index: hytte.mount(:third, read_only: true).index_state("DCIM"),
+      items: audit(),
+    }
+  }
+}
+
+// The two albums' indexes take 5 blocks and 3.
+test "however much room there is, a change only writes more than the frame's for an index it keeps" {
+  set_time_limit(120s)
+  frame = fresh(:first, [:directory_indexes])
+  take_photos(frame, 520)
+  frame.make_directory("best")
+  for number in 0..260 { frame.write("best/{number}", "") }
+  for album in ["DCIM", "best"] { frame.write("{album}/clip", sevens(8 * 4096)) }
+
+  size = fill_with_film(frame)
+  change = each(Change.all)
+  for spare in 0..=20 {
+    frame.resize("film", size - spare * 4096)
+    (plain, indexed) = (change.outcome(:first), change.outcome(:third))
+    expect plain?.items == indexed?.items
+    if plain is some(frames) and indexed is some(laptops) {
+      expect laptops.written - frames.written <= laptops.used - frames.used + 1
+      if change is :caption { expect (laptops.index is :current) == (spare >= 5) }
+    }
+
+    if spare == 20 { expect indexed?.index == :current }
   }
 }
