@@ -361,9 +361,13 @@ fn Volume.inspect<T: Owned>(self, path: Str, look: fn(edit View, Record) -> T fa
   answer else fail Error.missing
 }
 
-// An index is only a shortcut, so if it may be what's in the way, it's left to go stale.
+// An index is only a shortcut, so a new one comes last. If keeping one up to date may be what's in
+// the way, it's left to go stale.
 fn Volume.change(self, apply: fn(edit Transaction) fails Error) {
-  @commit(apply) catch :full | :damaged(_) {
+  @commit((edit tx) => {
+    apply(edit tx)
+    paths.build_indexes(edit tx)
+  }) catch :full | :damaged(_) {
     @commit((edit tx) => {
       tx.view.ignore_indexes()
       apply(edit tx)

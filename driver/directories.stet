@@ -69,7 +69,8 @@ pub fn children_of(edit view: View, record: Record) -> List<Record> {
 
 pub fn index_of(view: View, record: Record) -> indexes.Status { Directory.open(view, record).index }
 
-// Returns the directory's new record, with a current index if this driver keeps them.
+// Returns the directory's new record. If this driver keeps indexes, a current one stays so, and any
+// other is built once the transaction holds every block.
 pub fn Directory.close(take self, edit tx: Transaction) -> Record {
   claim if succeeds {
     keeps_unknown_fields(old tx.view.generation, @record, result)
@@ -103,12 +104,18 @@ pub fn Directory.close(take self, edit tx: Transaction) -> Record {
   tx.directory_blocks += trees.blocks_needed(@block_count) - trees.blocks_needed(@record.size)
   if not tx.view.uses_indexes { return record }
 
-  if @deserves_index() {
-    field = @current_index(edit tx).field_for(record.revision)
-    if not record.fields.set(index_tag, field) { panic("deserves_index found room") }
-  } else {
+  if not @deserves_index() {
     @index.free(edit tx)
     record.fields.remove(index_tag)
+  } else if @index is :current(_) or tx.holds_every_block {
+    field = @current_index(edit tx).field_for(record.revision)
+    if not record.fields.set(index_tag, field) { panic("deserves_index found room") }
+  } else if @index is :stale(tree) {
+    // Edits may have moved its blocks before it went stale.
+    field = indexes.field_with_tree(@record, tree)
+    if not record.fields.set(index_tag, field) {
+      panic("it's as long as the field that it replaces")
+    }
   }
 
   record
@@ -128,6 +135,8 @@ fn Directory.deserves_index(self) -> Bool {
 }
 
 fn Directory.current_index(self, edit tx: Transaction) -> Index {
+  proved require @index is :current(_) or tx.holds_every_block
+
   if @index is :current(index) { return index }
 
   var leads = List<Lead>()

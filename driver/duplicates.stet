@@ -26,7 +26,9 @@ pub fn copy_file(edit tx: Transaction, source: [Str], target: [Str]) {
   add_copy(edit tx, original, target)
 
   // This has to come last, since every block that's added after it is held in memory.
-  if lookup.unindexed_depth is some(depth) { paths.reindex(edit tx, source[..=depth]) }
+  if lookup.unindexed_depth is some(depth) {
+    tx.attempt((edit held) => paths.reindex(edit held, source[..=depth]))
+  }
 }
 
 // Nothing is copied until the new name is known to be free.

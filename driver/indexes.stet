@@ -81,6 +81,14 @@ pub fn Index.field_for(self, revision: u64) -> List<u8> {
   concat([@tree.encode(), revision.le_bytes(), @count.le_bytes(), [u8(@bits)]])
 }
 
+// The directory's index field, for the same revision, with another tree.
+pub fn field_with_tree(directory: Record, tree: Tree) -> List<u8> {
+  claim result.le64(9) == made_for(directory)
+
+  field = directory.fields.get(index_tag) else panic("a stale index has a field")
+  tree.encode() + field[tree_size..]
+}
+
 pub fn Status.free(self, edit tx: Transaction) {
   match self {
     :absent => {}
@@ -118,7 +126,8 @@ fn Lead.in_cell(cell: u64) -> Lead? {
 // Lays the table out in memory, at most half full, and writes it in one pass.
 pub fn build(edit tx: Transaction, leads: [Lead]) -> Index {
   // Only the commit knows whether there's room for it, and until then it mustn't wear the card.
-  claim Card.write never called
+  proved require tx.holds_every_block
+  claim if old tx.holds_every_block { Card.write never called }
 
   bits = max(min_bits, u64(2 * leads.size).bit_width())
   var index = Index { tree: Tree {}, bits, count: u32(leads.size) }

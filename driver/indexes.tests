@@ -6,7 +6,9 @@ with Card = MemoryCard.new(100)
 
 fn begin() -> Transaction {
   headers.format(Flags {})
-  Transaction.begin(:second)
+  var tx = Transaction.begin(:second)
+  tx.hold_every_block()
+  tx
 }
 
 // These hashes collide, and their cells run off the table's end and round to its start.

@@ -46,6 +46,22 @@ pub fn reindex(edit tx: Transaction, names: [Str]) {
   trail.save(edit tx)
 }
 
+// Ends a change by building the indexes that it put off, if they all fit.
+pub fn build_indexes(edit tx: Transaction) {
+  proved require not tx.is_root_out
+  claim if succeeds { not tx.is_root_out }
+  claim Card.write never called
+
+  due = replace(edit tx.unindexed, [])
+  if due.is_empty() { return }
+
+  tx.attempt((edit held) => {
+    var trail = Trail.open(edit held, [])
+    for names in due { trail.move_to(edit held, names.map(name => name[..])) }
+    trail.save(edit held)
+  })
+}
+
 pub fn split_last(names: [Str]) -> ([Str], Str) {
   name = names.last() else fail Error.invalid_path
   (names[..names.size - 1], name)

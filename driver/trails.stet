@@ -26,6 +26,7 @@ pub fn Trail.move_to(edit self, edit tx: Transaction, names: [Str]) {
   proved require @starts_at(tx.root)
   claim if succeeds { @starts_at(tx.root) }
   claim before Card.write(_, _) { keeps_its_header() }
+  claim if old tx.holds_every_block { Card.write never called }
 
   // An edited directory is either saved, or stays open.
   claim before Trail.climb_to(trail, _, _) { identical(trail, old self) }
@@ -82,6 +83,7 @@ pub fn Trail.save(take self, edit tx: Transaction) {
   }
 
   @climb_to(edit tx, 0)
+  @put_off_index(edit tx)
   root = (take @directory).close(edit tx)
   tx.check_in_root(root)
 }
@@ -107,13 +109,22 @@ fn Trail.climb_to(edit self, edit tx: Transaction, depth: Size) {
       and Directory.close.calls.size == old @above.size - @above.size
   }
 
-  while @above.size > depth and @above.pop() is some((parent, slot)) {
+  while @above.size > depth {
     invariant @starts_at(tx.root) and @above.size >= min(depth, old @above.size)
     invariant Directory.close.calls.size == old @above.size - @above.size
     invariant is_next_to_close(@directory, old @directory)
 
+    @put_off_index(edit tx)
+    (parent, slot) = @above.pop() else panic("the loop checked")
     record = replace(edit @directory, parent).close(edit tx)
     @directory.replace(edit tx, slot, record)
+  }
+}
+
+// Whether a new index fits isn't known until the rest of the change has been made.
+fn Trail.put_off_index(self, edit tx: Transaction) {
+  if @directory.is_due_for_indexing(tx.view) and not tx.holds_every_block {
+    tx.unindexed.push(@above.map(((_, slot)) => copy slot.record.name))
   }
 }
 

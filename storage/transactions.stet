@@ -25,6 +25,7 @@ pub unique type Transaction {
   pub readonly is_root_out: ProofOnly<Bool> = proof_only(false),
   pub readonly caller_tag: ProofOnly<ApplicationTag?> = proof_only(none),
   pub readonly holds_every_block: Bool = false,
+  pub unindexed: List<List<Text>> = [],  // The paths of directories whose indexes were put off.
   space: Space,
 }
 
@@ -100,6 +101,27 @@ pub fn Transaction.ensure_room(self, block_count: Int) {
 
 // From here on nothing is written before the commit, however much memory that takes.
 pub fn Transaction.hold_every_block(edit self) { @holds_every_block = true }
+
+// Takes a step that the change can do without. It's undone if it meets damage or doesn't fit, and
+// the card is none the worse for that.
+pub fn Transaction.attempt(edit self, step: fn(edit Transaction) fails Error) {
+  proved require not @is_root_out
+  claim if succeeds { not @is_root_out }
+
+  @hold_every_block()
+  before = (copy @root, @directory_blocks, copy @space, copy @view.unwritten)
+  fits = {
+    step(edit self)
+    @leaves_enough_room()
+  } catch :full | :damaged(_) {
+    false
+  }
+
+  if not fits {
+    (@root, @directory_blocks, @space, @view.unwritten) = before
+    @is_root_out = proof_only(false)
+  }
+}
 
 // Holds the block in memory for now, since one change often replaces the same block many times.
 pub fn Transaction.add_block(edit self, take bytes: List<u8>) -> Pointer {

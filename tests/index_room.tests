@@ -1,7 +1,12 @@
 // An index that doesn't fit costs a change no writes.
 
 import hytte { Generation, IndexState, Volume }
+import xxh
 import hytte/device { Card }
+import ../driver/paths
+import ../layout/pointer { Tree }
+import ../storage/transactions { Transaction }
+import ../storage/trees
 import ./audit { Item, audit }
 import ./helpers { camera_photo, fresh, sevens, take_photos, used_blocks }
 import ./test_card { TestCard }
@@ -92,4 +97,39 @@ test "however much room there is, a change only writes more than the frame's for
 
     if spare == 20 { expect indexed?.index == :current }
   }
+}
+
+// FORMAT.md lets another driver fill a table further than these would.
+fn give_crowded_index(count: Int) {
+  var cells = List.filled(4096, u8(0))
+  for number in 0..count {
+    hash = xxh.xxh32(camera_photo(number)[5..])
+    var at = Int(hash % 512)
+    while cells.load_le64(at * 8) != 0 { at = (at + 1) % 512 }
+    cells.store_le64(at * 8, u64(hash) | (u64(number / 107 + 1) << 32))
+  }
+
+  var tx = Transaction.begin(:first), tree = Tree {}
+  trees.write(edit tx, edit tree, 0, cells)
+  paths.edit_record(edit tx, ["DCIM"], false, (edit _, edit album) => {
+    field = concat([tree.encode(), album.revision.le_bytes(), u32(count).le_bytes(), [u8(9)]])
+    _ = album.fields.set(0x8001, field)
+  })
+
+  tx.commit()
+}
+
+test "an index that goes stale partway through a change loses no block" {
+  frame = fresh(:first, [:directory_indexes])
+  take_photos(frame, 400)
+  give_crowded_index(400)
+  is_full = each(true, false)
+  if is_full { _ = fill_with_film(frame) }
+
+  laptop = hytte.mount(:third)
+  expect laptop.index_state("DCIM") == :current
+  laptop.remove(camera_photo(0))  // This leaves a gap, so another record moves.
+  laptop.set_field(camera_photo(1), 0x4000, "Jul")
+  expect laptop.index_state("DCIM") == if is_full { :stale } else { :current }
+  expect audit().size == 401 + Int(is_full)
 }
