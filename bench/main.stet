@@ -1,4 +1,5 @@
-// Times the drivers on a directory of 100,000 files, and on a film of 5 GiB in a temporary file.
+// Times the drivers on a directory of 100,000 files, on as many directories, and on a film of 5 GiB
+// in a temporary file.
 
 import hytte { Feature }
 import io
@@ -11,6 +12,7 @@ const chunk_size = 8 << 20
 
 fn main() {
   with Card = MemoryCard.new(1 << 18) { time_a_large_directory() }
+  with Card = MemoryCard.new(1 << 19) { time_many_directories() }
 
   io.with_temp_folder(folder => {
     with Card = ImageCard.create("{folder}/card.img", 1 << 29) { time_a_large_film() }
@@ -51,6 +53,25 @@ fn time_a_large_directory() {
   time("remove each of them", () => {
     for number in 0..file_count { laptop.remove(path_of(number)) }
   })
+}
+
+fn time_many_directories() {
+  hytte.format(:third, Feature.all)
+  laptop = hytte.mount(:third)
+  for number in 0..file_count {
+    laptop.make_directory("{number}")
+    laptop.write("{number}/tekst.txt", "God jul!")
+  }
+
+  // This leaves too little room for a block for each file.
+  laptop.write("film", List.filled(900 << 20, u8(7)))
+  time("fail to downgrade 100,000 directories", () => {
+    _ = laptop.downgrade(:first) catch :full { return }
+    confirm(false)
+  })
+
+  laptop.remove("film")
+  time("downgrade them, with room", () => confirm(laptop.downgrade(:first).is_empty()))
 }
 
 fn time_a_large_film() {
