@@ -46,6 +46,9 @@ claim never uses Card.read except [
 claim never uses Transaction.turn_on except [Volume.enable]
 claim never uses Transaction.downgrade_flags except [downgrades.downgrade]
 
+// Only an index may be undone, and never an edit that a caller asked for.
+claim never uses Transaction.attempt except [paths.build_indexes, duplicates.copy_file]
+
 // A directory can only be edited on a trail, since the others here have no transaction.
 claim never uses Directory.open except [
   Trail.open,

@@ -111,11 +111,8 @@ pub fn Directory.close(take self, edit tx: Transaction) -> Record {
     field = @current_index(edit tx).field_for(record.revision)
     if not record.fields.set(index_tag, field) { panic("deserves_index found room") }
   } else if @index is :stale(tree) {
-    // Edits may have moved its blocks before it went stale.
-    field = indexes.field_with_tree(@record, tree)
-    if not record.fields.set(index_tag, field) {
-      panic("it's as long as the field that it replaces")
-    }
+    field = indexes.stale_field(@record, tree)
+    if not record.fields.set(index_tag, field) { panic("it's as long as it was") }
   }
 
   record

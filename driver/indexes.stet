@@ -81,12 +81,18 @@ pub fn Index.field_for(self, revision: u64) -> List<u8> {
   concat([@tree.encode(), revision.le_bytes(), @count.le_bytes(), [u8(@bits)]])
 }
 
-// The directory's index field, for the same revision, with another tree.
-pub fn field_with_tree(directory: Record, tree: Tree) -> List<u8> {
-  claim result.le64(9) == made_for(directory)
+// The field that keeps an index stale through its directory's next change. It takes the tree, since
+// edits may have moved that before the index went stale.
+pub fn stale_field(directory: Record, tree: Tree) -> List<u8> {
+  claim if result.le64(9) is some(revision) { revision <= directory.revision }
 
-  field = directory.fields.get(index_tag) else panic("a stale index has a field")
-  tree.encode() + field[tree_size..]
+  var field = copy directory.fields.get(index_tag) else panic("a stale index has a field")
+  field[..tree_size].copy_from(tree.encode())
+  if field.le64(revision_at) is some(revision) {
+    field.store_le64(revision_at, min(revision, directory.revision))
+  }
+
+  field
 }
 
 pub fn Status.free(self, edit tx: Transaction) {

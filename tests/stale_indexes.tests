@@ -3,6 +3,7 @@ import hytte/device { Card }
 import ../driver/indexes
 import ../driver/paths
 import ../layout/features { Flags }
+import ../storage/transactions { Transaction }
 import ../storage/views { View }
 import ./audit { audit }
 import ./future
@@ -63,6 +64,17 @@ test "a stale index stays so when its directory is moved or captioned" {
   volume.rename("jul", "romjul")
   volume.set_field("romjul", 0x4000, "2026")
   expect hytte.mount(:third).index_state("romjul") == :stale
+}
+
+test "a newer driver's change doesn't bring a directory level with an index that's ahead" {
+  laptop = fresh(:third, [:directory_indexes])
+  make_album(laptop, "jul", 30)
+  var tx = Transaction.begin(:first)
+  paths.edit_record(edit tx, ["jul"], false, (edit _, edit album) => album.revision -= 1)
+  tx.commit()
+
+  laptop.write("jul/new", "")
+  expect laptop.stat("jul/new") == :file(0) and audit().size == 33
 }
 
 test "a stale index doesn't let a name be made twice" {
