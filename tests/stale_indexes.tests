@@ -220,6 +220,17 @@ test "an index that has decayed is rebuilt" {
   expect audit().size == 32
 }
 
+test "an index that the card can't read fails the calls that use it, but not the frame's" {
+  camera = fresh(:second, [:directory_indexes])
+  make_album(camera, "jul", 30)
+  Card.unreadable_block = index_block("jul")
+
+  expect camera.stat(photo("jul", 7)) fails :card_failed
+  expect camera.write(photo("jul", 7), "x") fails :card_failed
+  hytte.mount(:first).write(photo("jul", 7), "x")
+  expect camera.read(photo("jul", 7)) == "x".bytes
+}
+
 // With this many names, the index's first block holds pointers, so its others can't be freed.
 test "an index whose pointers have decayed is rebuilt, and loses its old cells' room" {
   camera = fresh(:second, [:directory_indexes])
