@@ -3,7 +3,7 @@
 Numbers are unsigned and little-endian. A block is 4,096 bytes, and a checksum is CRC-32C.
 
 ## The header
-Blocks 0 and 1 are two copies of the header. Of those with the right magic and checksum, the one with the higher sequence number counts. They're all that mounting reads.
+Blocks 0 and 1 are two copies of the header. Of those with the right magic and checksum, the one with the higher sequence number counts. They're all that mounting reads. A driver that can only read one goes by that, if it's intact, and doesn't write.
 
 | Offset | Size | Holds |
 |-|-|-|
@@ -33,7 +33,7 @@ A volume has three words of feature flags. The word that a bit is in tells a dri
 The bitmap follows the headers, and has a page for every 32,736 blocks of the volume. Page p is in block 2 + 2p or the one after it, and is 4,092 bytes of bits and then their checksum. Bit 0, the lowest of the first byte, is set if the first block after the bitmap is in use.
 
 ## Trees
-The bytes of a file or a directory are kept in a tree. A *pointer* is a block's number (4 bytes) and its checksum (4), and a pointer to block 0 stands for zeros. A *tree* is a pointer and a height from 0 to 4 (1 byte). At height 0 it leads to a block of data, and above that to a block of 512 pointers to trees that are one lower. Whatever lies past the tree's reach, or past the size in its record, is zeros.
+The bytes of a file or a directory are kept in a tree. A *pointer* is a block's number (4 bytes) and its checksum (4), and a pointer to block 0 stands for zeros. One that leads past the volume's end is damage. A *tree* is a pointer and a height from 0 to 4 (1 byte). At height 0 it leads to a block of data, and above that to a block of 512 pointers to trees that are one lower. Whatever lies past the tree's reach, or past the size in its record, is zeros.
 
 A driver that discards everything below a block of pointers frees that block even if it fails its checksum, but then follows none of its pointers. So the bitmap may show blocks in use that nothing leads to.
 
