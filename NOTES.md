@@ -1,8 +1,5 @@
 # Notes
 
-## Open questions
-- Should a directory survive the loss of a block of pointers? Rule 16 holds for the blocks that hold its records. A directory of two blocks or more also has pointers to those, and the format keeps one copy. If such a block goes bad, every name below it fails, which for the top one is all of them.
-
 ## Rules that must always hold
 1. A driver never writes to a card that has a feature it can't safely preserve, and never reads one that it would misread.
 2. The fields of a record that a driver doesn't know survive its edits, byte for byte. So do the header's unknown flags and spare bytes.
@@ -19,7 +16,7 @@
 13. With wide sizes on and room on a sound card, a join succeeds exactly when the listing says that the file is ready.
 14. A copy reads back, byte for byte, as the original did when it was copied.
 15. Copying leaves the original, and every other file, as it was.
-16. One bad block in a directory never hides a file that's named in another, whichever drivers have had the card.
+16. Of the blocks that hold a directory's records, one that's bad never hides a file that's named in another, whichever drivers have had the card.
 17. A driver that can't read both headers never writes.
 18. A driver never asks for a block that's off the card.
 
