@@ -1,16 +1,14 @@
 // A copy has the original's size, bytes and fields, and is a separate file from then on.
 
 import hytte { Generation, Volume }
-import random
 import hytte/device { Card }
 import ../layout/pointer { Pointer }
 import ../storage/blocks
 import ./audit { audit }
+import ./cut_offs { cut_power_after_each_request, is_finished }
 import ./films { frame_with_parts }
 import ./future
-import ./helpers {
-  field_tree, fresh, is_finished, names_in, picture, record_of, sevens, used_blocks,
-}
+import ./helpers { field_tree, fresh, names_in, picture, record_of, sevens, used_blocks }
 import ./test_card { TestCard }
 
 with Card = TestCard { size: 2000 }
@@ -99,22 +97,14 @@ test "a copy that doesn't fit loses no room" with Card = TestCard { size: 800 } 
 
 test "wherever the power is cut, the photo is as it was, and its copy is absent or whole" {
   frame = frame_with_photo()
-  var rng = random.new(1), requests = 0, is_done = false
-  while not is_done {
-    for _ in 0..8 {
-      var card = TestCard { size: Card.size, blocks: Card.blocks, requests_left: requests }
-      is_done = with Card = edit card { is_finished(() => frame.copy_file(photo, "jul/b.jpg")) }
-      card.pull_out(edit rng)
-      with Card = edit card {
-        expect_photo(frame, photo)
-        if audit().has("/jul/b.jpg") or is_done { expect_photo(frame, "jul/b.jpg") }
-      }
-    }
-
-    requests += 1
-  }
-
-  expect requests > 5
+  cut_power_after_each_request(
+    Card.clone(),
+    (edit card) => with Card = edit card { is_finished(() => frame.copy_file(photo, "jul/b.jpg")) },
+    (edit card, is_done) => with Card = edit card {
+      expect_photo(frame, photo)
+      if audit().has("/jul/b.jpg") or is_done { expect_photo(frame, "jul/b.jpg") }
+    },
+  )
 }
 
 test "a photo isn't copied if its data, its pointers or a field's blocks have decayed" {

@@ -124,7 +124,7 @@ fn nodes_of(tree: Tree) -> List<Node> {
 
 // The worst that decay can do is to make a pointer lead to another file's block.
 fn card_with_decay_in(node: Node) -> TestCard {
-  var card = TestCard { size: Card.size, blocks: Card.blocks }
+  var card = Card.clone()
   edit bytes = card.blocks.get(node.block) else panic("it's in use")
   record_of("photo").tree.root.store(edit bytes, 0)
   card
@@ -170,7 +170,7 @@ test "whichever block of pointers decays, a change loses just what it discards b
   }
 
   for change in changes {
-    var sound = TestCard { size: Card.size, blocks: Card.blocks }
+    var sound = Card.clone()
     with Card = edit sound { change.make() }
     before = audit()
     after = with Card = edit sound { audit() }

@@ -38,7 +38,7 @@ test "on a full card, removing always works, and no change overwrites a live blo
     change_something(hytte.mount(Generation.all[rng.below(3)]), files, edit rng)
 
     // With its old headers back, the card has to be just as it was.
-    var undone = TestCard { size: Card.size, blocks: Card.blocks }
+    var undone = Card.clone()
     for block in 0..2 {
       undone.blocks[block] = old_blocks.get(block) else panic("it's a header")
     }

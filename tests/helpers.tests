@@ -66,9 +66,3 @@ pub fn record_of(path: Str) -> Record {
 pub fn field_tree(path: Str, tag: u16) -> Tree {
   Tree.decode(record_of(path).fields.get(tag) else panic("{path} lacks the field"))
 }
-
-// Returns whether the change finished before the card stopped answering.
-pub fn is_finished(change: fn() fails hytte.Error) -> Bool {
-  change() catch :card_failed { return false }
-  true
-}

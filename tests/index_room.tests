@@ -63,7 +63,7 @@ data Outcome { written: Int, used: Int, index: IndexState, items: Map<Text, Item
 
 // Returns none if the change doesn't fit.
 fn Change.outcome(self, generation: Generation) -> Outcome? {
-  var card = TestCard { size: Card.size, blocks: Card.blocks }
+  var card = Card.clone()
   with Card = edit card {
     @make(hytte.mount(generation)) catch :full { return none }
     Outcome {

@@ -1,12 +1,12 @@
 // Joining a split file again.
 
 import hytte { Readiness, SplitFile }
-import random
 import hytte/device { Card }
 import ../driver/files
 import ../driver/paths
 import ../storage/transactions { Transaction }
 import ./audit { audit }
+import ./cut_offs { cut_power_after_each_request }
 import ./films { camera_with_film, frame_with_parts, write_film }
 import ./future
 import ./helpers { fill_card, fresh, make_album, names_in, photo, picture, used_blocks }
@@ -154,7 +154,7 @@ test "a join first fails as any change does" {
 
 test "a join copies no data, and is whole or not made at all wherever the power is cut" {
   set_time_limit(120s)
-  var start = TestCard { size: 1100 }, rng = random.new(1)
+  var start = TestCard { size: 1100 }
   (whole, split) = with Card = edit start {
     camera = camera_with_film()
     for at in 0..4 {
@@ -168,28 +168,22 @@ test "a join copies no data, and is whole or not made at all wherever the power 
     (before, audit())
   }
 
-  start.reset_counts()
-  var requests = 0, is_done = false
-  while not is_done {
-    for _ in 0..8 {
-      var card = TestCard { ..start, requests_left: requests }
+  cut_power_after_each_request(
+    start,
+    (edit card) => {
       is_done = with Card = edit card {
         (hytte.mount(:third).join("jul/film.001") == "/jul/film") catch :card_failed { false }
       }
 
       expect card.blocks_read + card.blocks_written < 50
-      card.pull_out(edit rng)
-      with Card = edit card {
-        (items, entries) = (audit(), listing())
-        expect (items == whole and entries == [])
-          or (items == split and entries == [("/jul/film", 5, :ready)] and not is_done)
-      }
-    }
-
-    requests += 1
-  }
-
-  expect requests > 5
+      is_done
+    },
+    (edit card, is_done) => with Card = edit card {
+      (items, entries) = (audit(), listing())
+      expect (items == whole and entries == [])
+        or (items == split and entries == [("/jul/film", 5, :ready)] and not is_done)
+    },
+  )
 }
 
 test "on a full card, a join only needs room for the blocks that tie its parts together"

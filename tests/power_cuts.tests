@@ -3,7 +3,8 @@ import random
 import hytte/device { Card }
 import ./audit { Item, audit }
 import ./contents { Contents }
-import ./helpers { fresh, is_finished, make_album, photo, picture }
+import ./cut_offs { cut_power_after_each_request, is_finished }
+import ./helpers { fresh, make_album, photo, picture }
 import ./test_card { TestCard }
 
 type Change = overwrite | rename | remove | reindex | enable | downgrade
@@ -43,33 +44,27 @@ fn make(change: Change) {
 
 test "a change that's cut off at any point is whole or not made at all" {
   change = each(Change.all)
-  var start = card_before(change), rng = random.new(1)
+  var start = card_before(change)
   before = state_of(edit start)
   var finished = copy start
   with Card = edit finished { make(change) }
   after = state_of(edit finished)
 
-  var requests = 0, is_done = false
-  while not is_done {
-    for _ in 0..8 {
-      var card = TestCard { ..start, requests_left: requests }
+  cut_power_after_each_request(
+    start,
+    (edit card) => {
       is_done = with Card = edit card { is_finished(() => make(change)) }
+      if change is not :reindex { return is_done }
 
       // A lookup answers even if it's cut off, so only the card can say whether it was.
-      if change is :reindex {
-        expect is_done
-        is_done = card.requests_left != 0
-      }
-
-      card.pull_out(edit rng)
+      expect is_done
+      card.requests_left != 0
+    },
+    (edit card, is_done) => {
       state = state_of(edit card)
       expect state == after or (state == before and not is_done)
-    }
-
-    requests += 1
-  }
-
-  expect requests > 5
+    },
+  )
 }
 
 // The card is small, so that each attempt reuses blocks that the one before it freed.

@@ -67,6 +67,9 @@ fn TestCard.accepts_request(edit self) -> Bool {
   true
 }
 
+// Another card with the same blocks, and none of this one's faults or counts.
+pub fn TestCard.clone(self) -> TestCard { TestCard { size: @size, blocks: @blocks } }
+
 // Each block that wasn't flushed is kept, lost or torn.
 pub fn TestCard.pull_out(edit self, edit rng: Rng) {
   for block, earlier in replace(edit @before_flush, Map()) {

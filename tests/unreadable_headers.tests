@@ -85,7 +85,7 @@ test "whatever the two headers say, every call goes by the one that can be read"
   blocks.write(each(0, 1), earlier)
 
   (unreadable, generation) = (each(0, 1), each(Generation.all))
-  var alone = TestCard { size: Card.size, blocks: Card.blocks }
+  var alone = Card.clone()
   alone.blocks[unreadable] = blocks.zeros(1)
   expected = with Card = edit alone { all_answers(generation, read_only: true) }
 

@@ -2,6 +2,7 @@
 
 import hytte { Generation }
 import hytte/device { Card }
+import ./cut_offs { cut_off_after_each_request }
 import ./helpers { fresh, make_album, photo }
 import ./questions { Question, answer_to }
 import ./test_card { TestCard }
@@ -38,9 +39,8 @@ test "a card that fails every write can be read, and a change reports it" {
 
 test "a card that fails partway through saving an index loses nothing" {
   laptop = hytte.mount(:third)
-  var requests = 0, is_saved = false
-  while not is_saved {
-    var card = TestCard { size: Card.size, blocks: Card.blocks, requests_left: requests }
+  trials = cut_off_after_each_request(Card.clone(), failing => {
+    var card = failing
     with Card = edit card { expect laptop.read("album/p299.jpg") == "photo".bytes }
     is_saved = card.requests_left != 0
 
@@ -54,10 +54,10 @@ test "a card that fails partway through saving an index loses nothing" {
       }
     }
 
-    requests += 1
-  }
+    is_saved
+  })
 
-  expect requests > 7
+  expect trials > 7
 }
 
 // A read-only mount makes just the reads that its answer needs, and fails if one of those does.
@@ -70,7 +70,7 @@ test "wherever the card fails, a question gets the answer that a read-only mount
   frame.set_field("jul/note", 0x4000, "hilsen")
 
   question = each(Question.all)
-  start = TestCard { size: Card.size, blocks: Card.blocks }
+  start = Card.clone()
   for path in ["jul/note", "jul/2026", "jul/no"] {
     for count in 0..20 {
       for worn in [
