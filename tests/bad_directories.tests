@@ -10,7 +10,7 @@ import ../layout/records { Record }
 import ../storage/blocks
 import ../storage/transactions { Transaction }
 import ./audit { audit }
-import ./helpers { camera_photo, fresh, make_album, photo, picture, record_of, take_photos }
+import ./helpers { fresh, make_album, photo, photo_name, picture, record_of }
 import ./test_card { TestCard }
 
 type Fault = decayed | unreadable
@@ -39,7 +39,9 @@ fn block_of(directory: Str, position: Int) -> Int {
 fn expect_photos(numbers: [Int]) {
   for generation in Generation.all {
     volume = hytte.mount(generation)
-    for number in numbers { expect volume.read(camera_photo(number)) == "x".bytes }
+    for number in numbers {
+      expect volume.read(photo("DCIM", number, :camera)) == "x".bytes
+    }
   }
 }
 
@@ -49,7 +51,7 @@ test "the frame's changes to an album with a bad block hide no more photos" {
   set_time_limit(300s)
   var card = TestCard { size: 8000 }
   block = with Card = edit card {
-    take_photos(fresh(:second, [:directory_indexes]), 5000)
+    make_album(fresh(:second, [:directory_indexes]), "DCIM", 5000, :camera)
     expect record_of("DCIM").size == 47
     block_of("DCIM", 33)
   }
@@ -59,15 +61,15 @@ test "the frame's changes to an album with a bad block hide no more photos" {
   with Card = edit card {
     sound = numbers_in(0, 3531) + numbers_in(3638, 5000)
     expect_photos(sound)
-    hytte.mount(:first).set_field(camera_photo(0), 0x4000, "Jul")
+    hytte.mount(:first).set_field(photo("DCIM", 0, :camera), 0x4000, "Jul")
     expect_photos(sound)
-    hytte.mount(:first).remove(camera_photo(1))
+    hytte.mount(:first).remove(photo("DCIM", 1, :camera))
     expect_photos(sound.filter(number => number != 1))
 
     for generation in Generation.all {
       volume = hytte.mount(generation)
-      expect fault.stops(() => _ = volume.read(camera_photo(3531)))
-      expect fault.stops(() => volume.write(camera_photo(3531), "x"))
+      expect fault.stops(() => _ = volume.read(photo("DCIM", 3531, :camera)))
+      expect fault.stops(() => volume.write(photo("DCIM", 3531, :camera), "x"))
       expect fault.stops(() => _ = volume.stat("DCIM/no"))
       expect fault.stops(() => volume.write("DCIM/no", "x"))
       expect fault.stops(() => _ = volume.list("DCIM"))
@@ -77,12 +79,12 @@ test "the frame's changes to an album with a bad block hide no more photos" {
 
 test "with no index, the photos on both sides of a decayed block are read"
     with Card = TestCard { size: 2000 } {
-  take_photos(fresh(:first), 300)
+  make_album(fresh(:first), "DCIM", 300, :camera)
   Card.flip_a_bit(block_of("DCIM", 1))
   expect_photos(numbers_in(0, 107) + numbers_in(214, 300))
   for generation in Generation.all {
     for number in 107..214 {
-      expect hytte.mount(generation).read(camera_photo(number)) fails :damaged(_)
+      expect hytte.mount(generation).read(photo("DCIM", number, :camera)) fails :damaged(_)
     }
   }
 }
@@ -181,7 +183,7 @@ test "a bad block of pointers only hides the names below it" {
   position = each(0, 1)
   block = with Card = edit card {
     fresh(:first).make_directory("jul")
-    all = List.filled_by(515 * 14, n => Record { kind: :file, name: n.zero_pad(250) })
+    all = List.filled_by(515 * 14, n => Record { kind: :file, name: photo_name(n) })
     var tx = Transaction.begin(:first)
     paths.replace_records(edit tx, ["jul"], record_of("jul"), all)
     tx.commit()

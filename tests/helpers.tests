@@ -25,35 +25,46 @@ pub fn picture(seed: Int, size: Size) -> List<u8> {
 
 pub fn sevens(size: Size) -> List<u8> { List.filled(size, u8(7)) }
 
-// The name is so long that a directory's block holds only 14.
-pub fn photo(album: Str, number: Int) -> Text { "{album}/{number.zero_pad(250)}" }
+// A directory's block holds only 14 photos with long names, and 107 with the camera's.
+pub table Style | digits: Size | contents: Str {
+  long          | 242          | ""
+  camera        | 5            | "x"
+}
 
-pub fn make_album(volume: Volume, album: Str, count: Int) {
+pub fn photo_name(number: Int, style: Style = :long) -> Text {
+  "IMG_{number.zero_pad(style.digits)}.jpg"
+}
+
+pub fn photo(album: Str, number: Int, style: Style = :long) -> Text {
+  "{album}/{photo_name(number, style)}"
+}
+
+pub fn make_album(volume: Volume, album: Str, count: Int, style: Style = :long) {
   volume.make_directory(album)
-  for number in 0..count { volume.write(photo(album, number), "") }
+  for number in 0..count { volume.write(photo(album, number, style), style.contents) }
 }
 
-// A directory's block holds 107 of these.
-pub fn camera_photo(number: Int) -> Text { "DCIM/IMG_{number.zero_pad(5)}.jpg" }
-
-pub fn take_photos(volume: Volume, count: Int) {
-  volume.make_directory("DCIM")
-  for number in 0..count { volume.write(camera_photo(number), "x") }
-}
-
-// Leaves no room for even one more block.
-pub fn fill_card(volume: Volume) {
-  volume.write("filler", "")
-  for block in 0..1_000_000 {
-    volume.write_at("filler", block * 4096, "x") catch :full { return }
+// Calls `add` with 0, 1 and so on until the card says that it's full. Returns how many calls fit.
+pub fn repeat_until_full(add: fn(Int) fails hytte.Error) -> Int {
+  var count = 0
+  loop {
+    add(count) catch :full { return count }
+    count += 1
   }
 }
 
-// Adds files of one block to the root until the card says that it's full.
-pub fn fill_with_files(volume: Volume) {
-  for number in volume.list("").size..1_000_000 {
-    volume.write("filler {number}", picture(number, 4096)) catch :full { return }
+// Adds sevens to an empty file until not one more block fits.
+pub fn fill_card(volume: Volume, path: Str = "filler") {
+  volume.write(path, "")
+  var size = 0
+  for step in [1 << 20, 4096] {
+    size += step
+      * repeat_until_full(done => volume.write_at(path, size + done * step, sevens(step)))
   }
+}
+
+pub fn shorten_by_blocks(volume: Volume, path: Str, count: Int) {
+  volume.resize(path, record_of(path).size - count * 4096)
 }
 
 pub fn used_blocks() -> Int { View.open(:third).header.used_blocks }

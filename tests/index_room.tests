@@ -8,39 +8,33 @@ import ../layout/pointer { Tree }
 import ../storage/transactions { Transaction }
 import ../storage/trees
 import ./audit { Item, audit }
-import ./helpers { camera_photo, fresh, sevens, take_photos, used_blocks }
+import ./helpers {
+  fill_card, fresh, make_album, photo, photo_name, record_of, sevens, shorten_by_blocks,
+  used_blocks,
+}
 import ./test_card { TestCard }
 
 with Card = TestCard { size: 620 }
-
-// Adds to a film until not one more block fits, and returns its size.
-fn fill_with_film(frame: Volume) -> Size {
-  frame.write("film", "")
-  var size = 0
-  for step in [1 << 20, 4096] {
-    loop {
-      frame.write_at("film", size, sevens(step)) catch :full { break }
-      size += step
-    }
-  }
-
-  size
-}
 
 test "captions don't wear out a card that's too full for the index" {
   set_time_limit(120s)
   with Card = TestCard { size: 15_000 } {
     frame = fresh(:first, [:directory_indexes])
-    take_photos(frame, 5000)
-    frame.resize("film", fill_with_film(frame) - each(10, 20, 30) * 4096)
+    make_album(frame, "DCIM", 5000, :camera)
+    fill_card(frame, "film")
+    shorten_by_blocks(frame, "film", each(10, 20, 30))
 
     Card.reset_counts()
     laptop = hytte.mount(:third)
-    for number in 0..1000 { laptop.set_field(camera_photo(number), 0x4000, "Jul") }
+    for number in 0..1000 {
+      laptop.set_field(photo("DCIM", number, :camera), 0x4000, "Jul")
+    }
+
     expect Card.blocks_written * 4096 <= 40 << 20
 
     laptop.remove("film")
-    expect laptop.read(camera_photo(0)) == "x".bytes and laptop.index_state("DCIM") == :current
+    expect laptop.read(photo("DCIM", 0, :camera)) == "x".bytes
+      and laptop.index_state("DCIM") == :current
   }
 }
 
@@ -48,12 +42,12 @@ type Change = caption | create | overwrite | copy_in | copy_out | move_out | rem
 
 fn Change.make(self, volume: Volume) {
   match self {
-    :caption => volume.set_field(camera_photo(0), 0x4000, "Jul")
+    :caption => volume.set_field(photo("DCIM", 0, :camera), 0x4000, "Jul")
     :create => volume.write("DCIM/new", sevens(8 * 4096))
     :overwrite => volume.write("DCIM/clip", sevens(8 * 4096))
     :copy_in => volume.copy_file("best/clip", "DCIM/new")
     :copy_out => volume.copy_file("DCIM/clip", "new")
-    :move_out => volume.rename(camera_photo(0), "best/new")
+    :move_out => volume.rename(photo("DCIM", 0, :camera), "best/new")
     :remove => volume.remove("DCIM/clip")
     :make_directory => volume.make_directory("DCIM/new")
   }
@@ -79,12 +73,13 @@ fn Change.outcome(self, generation: Generation) -> Outcome? {
 test "however much room there is, a change only writes more than the frame's for an index it keeps" {
   set_time_limit(120s)
   frame = fresh(:first, [:directory_indexes])
-  take_photos(frame, 520)
+  make_album(frame, "DCIM", 520, :camera)
   frame.make_directory("best")
   for number in 0..260 { frame.write("best/{number}", "") }
   for album in ["DCIM", "best"] { frame.write("{album}/clip", sevens(8 * 4096)) }
 
-  size = fill_with_film(frame)
+  fill_card(frame, "film")
+  size = record_of("film").size
   change = each(Change.all)
   for spare in 0..=20 {
     frame.resize("film", size - spare * 4096)
@@ -103,7 +98,7 @@ test "however much room there is, a change only writes more than the frame's for
 fn give_crowded_index(count: Int) {
   var cells = List.filled(4096, u8(0))
   for number in 0..count {
-    hash = xxh.xxh32(camera_photo(number)[5..])
+    hash = xxh.xxh32(photo_name(number, :camera))
     var at = Int(hash % 512)
     while cells.load_le64(at * 8) != 0 { at = (at + 1) % 512 }
     cells.store_le64(at * 8, u64(hash) | (u64(number / 107 + 1) << 32))
@@ -121,15 +116,15 @@ fn give_crowded_index(count: Int) {
 
 test "an index that goes stale partway through a change loses no block" {
   frame = fresh(:first, [:directory_indexes])
-  take_photos(frame, 400)
+  make_album(frame, "DCIM", 400, :camera)
   give_crowded_index(400)
   is_full = each(true, false)
-  if is_full { _ = fill_with_film(frame) }
+  if is_full { fill_card(frame, "film") }
 
   laptop = hytte.mount(:third)
   expect laptop.index_state("DCIM") == :current
-  laptop.remove(camera_photo(0))  // This leaves a gap, so another record moves.
-  laptop.set_field(camera_photo(1), 0x4000, "Jul")
+  laptop.remove(photo("DCIM", 0, :camera))  // This leaves a gap, so another record moves.
+  laptop.set_field(photo("DCIM", 1, :camera), 0x4000, "Jul")
   expect laptop.index_state("DCIM") == if is_full { :stale } else { :current }
   expect audit().size == 401 + Int(is_full)
 }

@@ -1,6 +1,6 @@
 // Shortening a file works on a full card.
 
-import hytte { Feature, Generation }
+import hytte { Feature, Generation, Volume }
 import random
 import hytte/device { Card }
 import ../layout/pointer { Pointer, Tree }
@@ -8,17 +8,23 @@ import ../storage/blocks
 import ../storage/headers
 import ../storage/space { Space }
 import ./audit { audit }
-import ./helpers { fill_card, fill_with_files, fresh, make_album, photo, picture, used_blocks }
+import ./helpers { fill_card, fresh, make_album, photo, picture, repeat_until_full, used_blocks }
 import ./test_card { TestCard }
 
 with Card = TestCard { size: 800 }
+
+// Unlike `fill_card`, this gives the root many blocks, and an index if those are on.
+fn crowd_the_root(volume: Volume) {
+  first = volume.list("").size
+  _ = repeat_until_full(done => volume.write("filler {first + done}", picture(done, 4096)))
+}
 
 test "a film can be shortened again and again, though the card is filled each time" {
   volume = if each(true, false) { fresh(:first) } else { fresh(:third, Feature.all) }
   film = picture(1, 3 << 20)
   volume.write("film", film)
   for size in [3_145_727, 1 << 20, 1] {
-    fill_with_files(volume)
+    crowd_the_root(volume)
     volume.resize("film", size)
     expect volume.read("film") == film[..size]
   }
@@ -29,7 +35,7 @@ test "the widest film can be shortened by a byte on a full card" {
   camera = fresh(:second, [:wide_sizes])
   camera.write("film", "")
   camera.write_at("film", (1 << 48) - 3, "abc")
-  fill_with_files(camera)
+  crowd_the_root(camera)
   camera.resize("film", (1 << 48) - 1)
   expect camera.read_at("film", (1 << 48) - 3, 9) == "ab".bytes
 }

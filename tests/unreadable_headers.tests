@@ -5,19 +5,19 @@ import hytte/device { Card }
 import ../layout/features { Flags }
 import ../storage/blocks
 import ./future
-import ./helpers { camera_photo, fresh, make_album, take_photos }
+import ./helpers { fresh, make_album, photo }
 import ./questions { Question, answer_to }
 import ./test_card { TestCard }
 
 with Card = TestCard { size: 2000 }
 
 test "photos can be rescued with either header alone" {
-  take_photos(fresh(:first, [:directory_indexes]), 300)
+  make_album(fresh(:first, [:directory_indexes]), "DCIM", 300, :camera)
   Card.unreadable_block = each(0, 1)
   Card.reset_counts()
   for generation in Generation.all {
     volume = hytte.mount(generation)
-    expect volume.list("DCIM").size == 300 and volume.read(camera_photo(299)) == "x".bytes
+    expect volume.list("DCIM").size == 300 and volume.read(photo("DCIM", 299, :camera)) == "x".bytes
     expect volume.write("a", "x") fails :card_failed
     expect hytte.format(generation) fails :card_failed
   }

@@ -7,30 +7,26 @@ import ./helpers { fresh, make_album, photo }
 import ./questions { Question, answer_to }
 import ./test_card { TestCard }
 
-fn photo_path(number: Int) -> Text { "album/p{number.zero_pad(3)}.jpg" }
+with Card = TestCard { size: 400 }
+
+const last_photo: Text = photo("album", 299, :camera)
 
 // The frame keeps no index, so the first lookup by a newer driver builds one.
-fn card_from_the_frame() -> TestCard {
-  var card = TestCard { size: 400 }
-  with Card = edit card {
-    frame = fresh(:first, [:directory_indexes])
-    frame.make_directory("album")
-    for number in 0..300 { frame.write(photo_path(number), "photo") }
-  }
-
-  card
+fn make_unindexed_album() {
+  frame = fresh(:first, [:directory_indexes])
+  make_album(frame, "album", 300, :camera)
+  frame.write(last_photo, "photo")
 }
 
-with Card = card_from_the_frame()
-
 test "a card that fails every write can be read, and a change reports it" {
+  make_unindexed_album()
   Card.requests_left = 0
   for generation in Generation.all {
     volume = hytte.mount(generation)
-    expect volume.read("album/p299.jpg") == "photo".bytes
-    expect volume.read_at("album/p299.jpg", 1, 3) == "hot".bytes
-    expect volume.stat("album/p299.jpg") == :file(5)
-    expect volume.field("album/p299.jpg", 0x4000) is none
+    expect volume.read(last_photo) == "photo".bytes
+    expect volume.read_at(last_photo, 1, 3) == "hot".bytes
+    expect volume.stat(last_photo) == :file(5)
+    expect volume.field(last_photo, 0x4000) is none
     expect volume.stat("album/no") is none
     expect volume.read("album/no") fails :missing
     expect volume.write("album/new", "photo") fails :card_failed
@@ -38,19 +34,24 @@ test "a card that fails every write can be read, and a change reports it" {
 }
 
 test "a card that fails partway through saving an index loses nothing" {
+  make_unindexed_album()
   laptop = hytte.mount(:third)
   trials = cut_off_after_each_request(Card.clone(), failing => {
     var card = failing
-    with Card = edit card { expect laptop.read("album/p299.jpg") == "photo".bytes }
+    with Card = edit card { expect laptop.read(last_photo) == "photo".bytes }
     is_saved = card.requests_left != 0
 
     card.requests_left = none
     with Card = edit card {
-      expect laptop.read(photo_path(0)) == "photo".bytes
+      expect laptop.read(photo("album", 0, :camera)) == "x".bytes
       expect laptop.index_state("album") == :current
       for generation in Generation.all {
         volume = hytte.mount(generation)
-        for number in 0..300 { expect volume.read(photo_path(number)) == "photo".bytes }
+        for number in 0..299 {
+          expect volume.read(photo("album", number, :camera)) == "x".bytes
+        }
+
+        expect volume.read(last_photo) == "photo".bytes
       }
     }
 
