@@ -4,12 +4,12 @@ import hytte { Generation, Volume }
 import random
 import xxh
 import hytte/device { Card }
-import ../driver/paths
+import ../driver/trails { Trail }
 import ../layout/pointer { Pointer }
 import ../layout/records { Record }
 import ../storage/blocks
-import ../storage/transactions { Transaction }
 import ./audit { audit }
+import ./forgery { forge }
 import ./helpers { fresh, make_album, photo, photo_name, picture, record_of }
 import ./test_card { TestCard }
 
@@ -184,9 +184,12 @@ test "a bad block of pointers only hides the names below it" {
   block = with Card = edit card {
     fresh(:first).make_directory("jul")
     all = List.filled_by(515 * 14, n => Record { kind: :file, name: photo_name(n) })
-    var tx = Transaction.begin(:first)
-    paths.replace_records(edit tx, ["jul"], record_of("jul"), all)
-    tx.commit()
+    forge(:first, (edit tx) => {
+      var trail = Trail.open(edit tx, ["jul"])
+      trail.directory.replace_all(edit tx, record_of("jul"), all)
+      trail.save(edit tx)
+    })
+
     block_of("jul", position)
   }
 

@@ -8,9 +8,9 @@ import ../layout/records { Record }
 import ../storage/blocks { seal_at }
 import ../storage/headers { Header }
 import ../storage/transactions { Transaction }
-import ../storage/views { View }
+import ./forgery { forge, forge_record }
 import ./future
-import ./helpers { fresh, make_album, names_in, photo, picture }
+import ./helpers { fresh, make_album, names_in, photo, picture, record_of }
 import ./test_card { TestCard }
 
 // It's small, so that most of its blocks are in use.
@@ -53,9 +53,8 @@ test "a block that decays never gives a wrong answer" {
 
 test "a name that could lead elsewhere isn't listed" with Card = TestCard { size: 40 } {
   volume = fresh(:first)
-  var tx = Transaction.begin(:first)
-  paths.attach(edit tx, [each("..", "../x", "")], Record { kind: :file, name: "" })
-  tx.commit()
+  name = each("..", "../x", "")
+  forge(:first, (edit tx) => paths.attach(edit tx, [name], Record { kind: :file, name: "" }))
   expect volume.list("") fails :damaged("a name isn't valid")
 }
 
@@ -83,17 +82,11 @@ test "a forged index can't make a lookup endless" with Card = TestCard { size: 4
   camera = fresh(:second, [:directory_indexes])
   camera.write("note", "")
 
-  var tx = Transaction.begin(:first)
-  tree = repeating_tree(edit tx, 3)
-  count_and_bits: List<u8> = [0xff, 0xff, 0xff, 0xff, 27]
-  field = concat([tree.encode(), tx.root.revision.le_bytes(), count_and_bits])
-  paths.edit_record(
-    edit tx,
-    [],
-    false,
-    (edit _, edit record) => _ = record.fields.set(0x8001, field),
-  )
-  tx.commit()
+  forge_record(:first, "", (edit tx, edit root) => {
+    count_and_bits: List<u8> = [0xff, 0xff, 0xff, 0xff, 27]
+    field = concat([repeating_tree(edit tx, 3).encode(), root.revision.le_bytes(), count_and_bits])
+    _ = root.fields.set(0x8001, field)
+  })
 
   expect camera.index_state("") == :stale
   expect camera.stat("note") == :file(0)
@@ -104,11 +97,7 @@ test "a forged file can't make a copy endless" with Card = TestCard { size: 4000
   camera = fresh(:second, [:wide_sizes])
   camera.write("film", "")
   camera.resize("film", 1 << 48)
-
-  var tx = Transaction.begin(:second)
-  tree = repeating_tree(edit tx, 4)
-  paths.edit_record(edit tx, ["film"], false, (edit _, edit record) => record.tree = tree)
-  tx.commit()
+  forge_record(:second, "film", (edit tx, edit film) => film.tree = repeating_tree(edit tx, 4))
 
   Card.reset_counts()
   expect camera.copy_file("film", "kopi") fails :full
@@ -130,7 +119,7 @@ fn offer_as_free(block: Int) {
 test "a file's new bytes aren't taken for its directory's" with Card = TestCard { size: 40 } {
   frame = fresh(:first)
   for name in ["a", "b"] { frame.write(name, "") }
-  offer_as_free(headers.read(:first).header.root.tree.root.block)
+  offer_as_free(record_of("").tree.root.block)
 
   expect frame.write(each("c", "b"), [1]) fails :damaged(_)
   expect names_in(frame, "") == ["a", "b"]
@@ -141,8 +130,7 @@ test "a block that a change has just taken isn't freed as decayed"
   frame = fresh(:first)
   frame.write("a", "")
   frame.write("film", picture(1, 9000))
-  var view = View.open(:first)
-  offer_as_free(paths.find(edit view, ["film"]).record?.tree.root.block else panic("it's there"))
+  offer_as_free(record_of("film").tree.root.block)
 
   expect frame.remove("film") fails :damaged(_)
   expect names_in(frame, "") == ["a", "film"]
@@ -151,7 +139,7 @@ test "a block that a change has just taken isn't freed as decayed"
 test "bytes with a directory's own checksum don't cause a panic" with Card = TestCard { size: 40 } {
   frame = fresh(:first)
   for name in ["a", "b"] { frame.write(name, "") }
-  pointer = headers.read(:first).header.root.tree.root
+  pointer = record_of("").tree.root
   offer_as_free(pointer.block)
 
   var data = blocks.zeros(1)
@@ -161,7 +149,7 @@ test "bytes with a directory's own checksum don't cause a panic" with Card = Tes
 }
 
 // Changes a byte as a faulty driver might, so that every checksum still holds.
-fn forge(edit card: TestCard, edit rng: Rng) {
+fn forge_a_byte(edit card: TestCard, edit rng: Rng) {
   block = if rng.below(4) == 0 { 0 } else { rng.below(card.size) }
   edit bytes = card.blocks.get(block) else return
   checksum = blocks.checksum(bytes)
@@ -212,7 +200,7 @@ test "a card that breaks the format's rules never makes a driver panic" (seed: u
   var rng = random.new(seed)
   for _ in 0..20 {
     var card = copy sample
-    for _ in 0..6 { forge(edit card, edit rng) }
+    for _ in 0..6 { forge_a_byte(edit card, edit rng) }
     with Card = edit card {
       for generation in reverse Generation.all { try_every_call(generation) }
     }
@@ -225,7 +213,7 @@ test "forged parts never make a listing or a join panic" (seed: u32) {
   root = with Card = edit sample {
     _ = hytte.mount(:third).downgrade(:first)
     hytte.mount(:third).enable(:wide_sizes)
-    headers.read(:third).header.root.tree.root
+    record_of("").tree.root
   }
 
   for _ in 0..20 {

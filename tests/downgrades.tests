@@ -6,11 +6,11 @@ import ../driver/paths
 import ../driver/trails { Trail }
 import ../layout/features { Flags }
 import ../layout/records { Record }
-import ../storage/transactions { Transaction }
 import ../storage/views { View }
 import ./audit { audit }
+import ./forgery { forge }
 import ./future
-import ./helpers { fresh, names_in, photo, picture }
+import ./helpers { fresh, names_in, photo, picture, record_of }
 
 with Card = MemoryCard.new(200)
 
@@ -147,10 +147,7 @@ test "a split's memory depends on the card, and not on the sizes of its files" (
 test "a downgrade stops at a directory that's in two places" {
   laptop = fresh(:third, [:inline_data])
   for path in ["a", "a/b"] { laptop.make_directory(path) }
-  var tx = Transaction.begin(:third)
-  record = paths.find(edit tx.view, ["a"]).record else panic("it was just made")
-  paths.attach(edit tx, ["twin"], record)
-  tx.commit()
+  forge(:third, (edit tx) => paths.attach(edit tx, ["twin"], record_of("a")))
   expect laptop.downgrade(:first) fails :damaged("a directory is in two places")
 }
 
@@ -160,12 +157,12 @@ test "a downgrade doesn't write one directory's records into another of the same
   laptop.write("a/photo", picture(1, 5000))
   laptop.write("b/note", "hei")
 
-  var tx = Transaction.begin(:third)
-  record = paths.detach(edit tx, ["b"])
-  var trail = Trail.open(edit tx, [])
-  trail.directory.add(edit tx, Record { ..record, name: "a" })
-  trail.save(edit tx)
-  tx.commit()
+  forge(:third, (edit tx) => {
+    record = paths.detach(edit tx, ["b"])
+    var trail = Trail.open(edit tx, [])
+    trail.directory.add(edit tx, Record { ..record, name: "a" })
+    trail.save(edit tx)
+  })
 
   expect laptop.downgrade(:first) fails :damaged("two directories have the same path")
   expect laptop.read("a/photo") == picture(1, 5000)

@@ -2,10 +2,10 @@
 
 import hytte { Generation }
 import hytte/device { Card }
-import ../driver/paths
 import ../layout/pointer { Pointer, Tree }
 import ../storage/blocks
 import ../storage/transactions { Transaction }
+import ./forgery { forge_record }
 import ./helpers { fresh, make_album, photo }
 import ./test_card { TestCard }
 
@@ -47,13 +47,9 @@ test "no call follows a pointer past the volume's end, even on a larger card"
 
   choices: List<List<u32>> = [[200], [0xffff_ffff], [198, 199, 200], [199, 200, 201]]
   numbers = choices[each(0..choices.size)]
-  var tx = Transaction.begin(:first)
-  tree = tree_over(edit tx, numbers)
   for name in ["film", "jul"] {
-    paths.edit_record(edit tx, [name], false, (edit _, edit record) => record.tree = tree)
+    forge_record(:first, name, (edit tx, edit record) => record.tree = tree_over(edit tx, numbers))
   }
-
-  tx.commit()
 
   volume = hytte.mount(each(Generation.all))
   expect volume.read("film") fails :damaged(_)
@@ -69,14 +65,11 @@ test "an index that's off the card is passed over" with Card = TestCard { size: 
   camera = fresh(:second, [:directory_indexes])
   make_album(camera, "jul", 30)
 
-  var tx = Transaction.begin(:first)
-  tree = tree_over(edit tx, [200])
-  paths.edit_record(edit tx, ["jul"], false, (edit _, edit record) => {
-    field = copy record.fields.get(0x8001) else panic("it has an index")
-    _ = record.fields.set(0x8001, tree.encode() + field[9..])
+  forge_record(:first, "jul", (edit tx, edit album) => {
+    field = copy album.fields.get(0x8001) else panic("it has an index")
+    _ = album.fields.set(0x8001, tree_over(edit tx, [200]).encode() + field[9..])
   })
 
-  tx.commit()
   expect camera.index_state("jul") == :current
   camera.write(photo("jul", 29), "x")
   expect camera.read(photo("jul", 29)) == "x".bytes

@@ -1,11 +1,10 @@
 // Stands in for a fourth generation, by writing what none of the three drivers knows.
 
-import ../driver/paths
 import ../layout/features { Flags }
 import ../layout/pointer { Tree }
 import ../storage/headers { Header }
-import ../storage/transactions { Transaction }
 import ../storage/trees
+import ./forgery { forge_record }
 import ./helpers { picture }
 
 pub fn set_flags(flags: Flags) {
@@ -20,16 +19,14 @@ pub fn fill_spare_bytes(byte: u8) {
 
 // If the tag is one that owns a tree, the field gets a tree of three blocks.
 pub fn add_field(path: Str, tag: u16, value: [u8]) {
-  var tx = Transaction.begin(:third), prefix = List<u8>()
-  if tag >= 0x8000 {
-    var tree = Tree {}
-    trees.write(edit tx, edit tree, 0, picture(tag, 5000))
-    prefix = tree.encode()
-  }
+  forge_record(:third, path, (edit tx, edit record) => {
+    var prefix = List<u8>()
+    if tag >= 0x8000 {
+      var tree = Tree {}
+      trees.write(edit tx, edit tree, 0, picture(tag, 5000))
+      prefix = tree.encode()
+    }
 
-  paths.edit_record(edit tx, paths.parse(path), false, (edit _, edit record) => {
     if not record.fields.set(tag, prefix + value) { panic("the field doesn't fit") }
   })
-
-  tx.commit()
 }

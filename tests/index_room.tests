@@ -3,11 +3,10 @@
 import hytte { Generation, IndexState, Volume }
 import xxh
 import hytte/device { Card }
-import ../driver/paths
 import ../layout/pointer { Tree }
-import ../storage/transactions { Transaction }
 import ../storage/trees
 import ./audit { Item, audit }
+import ./forgery { forge_record }
 import ./helpers {
   fill_card, fresh, make_album, photo, photo_name, record_of, sevens, shorten_by_blocks,
   used_blocks,
@@ -104,14 +103,12 @@ fn give_crowded_index(count: Int) {
     cells.store_le64(at * 8, u64(hash) | (u64(number / 107 + 1) << 32))
   }
 
-  var tx = Transaction.begin(:first), tree = Tree {}
-  trees.write(edit tx, edit tree, 0, cells)
-  paths.edit_record(edit tx, ["DCIM"], false, (edit _, edit album) => {
+  forge_record(:first, "DCIM", (edit tx, edit album) => {
+    var tree = Tree {}
+    trees.write(edit tx, edit tree, 0, cells)
     field = concat([tree.encode(), album.revision.le_bytes(), u32(count).le_bytes(), [u8(9)]])
     _ = album.fields.set(0x8001, field)
   })
-
-  tx.commit()
 }
 
 test "an index that goes stale partway through a change loses no block" {

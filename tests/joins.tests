@@ -4,10 +4,10 @@ import hytte { Readiness, SplitFile }
 import hytte/device { Card }
 import ../driver/files
 import ../driver/paths
-import ../storage/transactions { Transaction }
 import ./audit { audit }
 import ./cut_offs { cut_power_after_each_request }
 import ./films { camera_with_film, frame_with_parts, write_film }
+import ./forgery { forge }
 import ./future
 import ./helpers { fill_card, fresh, make_album, names_in, photo, picture, used_blocks }
 import ./test_card { TestCard }
@@ -235,13 +235,12 @@ test "the pieces of a part belong to it alone, and join into an ordinary file" {
 
 // Splits a file as the drivers did before there were notes.
 fn split_without_notes(path: Str) {
-  var tx = Transaction.begin(:second)
-  file = paths.detach(edit tx, paths.parse(path))
-  for at, piece in files.split(edit tx, file) {
-    paths.attach(edit tx, paths.parse("{path}.00{at + 1}"), piece)
-  }
-
-  tx.commit()
+  forge(:second, (edit tx) => {
+    file = paths.detach(edit tx, paths.parse(path))
+    for at, piece in files.split(edit tx, file) {
+      paths.attach(edit tx, paths.parse("{path}.00{at + 1}"), piece)
+    }
+  })
 }
 
 test "an earlier driver's split makes no parts, and changes the part that it splits" {

@@ -2,11 +2,9 @@
 
 import hytte { Readiness, SplitFile }
 import hytte/device { Card }
-import ../driver/paths
-import ../storage/views { View }
 import ./films { camera_with_film, frame_with_parts, write_film }
 import ./future
-import ./helpers { make_album, picture }
+import ./helpers { make_album, picture, record_of }
 import ./test_card { TestCard }
 
 with Card = TestCard { size: 2000 }
@@ -81,8 +79,6 @@ test "a note that no split could have written doesn't make a part" {
 
 test "the listing fails if any directory has decayed" {
   make_album(frame_with_parts(), "album", 1)
-  var view = View.open(:third)
-  directory = paths.find(edit view, [each("jul", "album")]).record else panic("it's there")
-  Card.flip_a_bit(directory.tree.root.block)
+  Card.flip_a_bit(record_of(each("jul", "album")).tree.root.block)
   expect readiness() fails :damaged(_)
 }

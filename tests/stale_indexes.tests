@@ -1,13 +1,10 @@
 import hytte { Generation, Volume }
 import hytte/device { Card }
-import ../driver/indexes
-import ../driver/paths
 import ../layout/features { Flags }
-import ../storage/transactions { Transaction }
-import ../storage/views { View }
 import ./audit { audit }
+import ./forgery { forge_record }
 import ./future
-import ./helpers { fill_card, fresh, make_album, photo, picture, used_blocks }
+import ./helpers { field_tree, fill_card, fresh, make_album, photo, picture, used_blocks }
 import ./test_card { TestCard }
 
 with Card = TestCard { size: 200 }
@@ -69,9 +66,7 @@ test "a stale index stays so when its directory is moved or captioned" {
 test "a newer driver's change doesn't bring a directory level with an index that's ahead" {
   laptop = fresh(:third, [:directory_indexes])
   make_album(laptop, "jul", 30)
-  var tx = Transaction.begin(:first)
-  paths.edit_record(edit tx, ["jul"], false, (edit _, edit album) => album.revision -= 1)
-  tx.commit()
+  forge_record(:first, "jul", (edit _, edit album) => album.revision -= 1)
 
   laptop.write("jul/new", "")
   expect laptop.stat("jul/new") == :file(0) and audit().size == 33
@@ -204,17 +199,10 @@ test "a copy doesn't need room for an index of its original's directory" {
   expect laptop.stat("kopi") == :file(0) and laptop.index_state("jul") == :absent
 }
 
-fn index_block(album: Str) -> Int {
-  var view = View.open(:second)
-  record = paths.find(edit view, [album]).record else panic("it was just made")
-  :current(index) = indexes.status_of(record) else panic("it was just indexed")
-  index.tree.root.block
-}
-
 test "an index that has decayed is rebuilt" {
   camera = fresh(:second, [:directory_indexes])
   make_album(camera, "jul", 30)
-  Card.flip_a_bit(index_block("jul"))
+  Card.flip_a_bit(field_tree("jul", 0x8001).root.block)
 
   expect camera.stat(photo("jul", 7)) == :file(0)
   expect audit().size == 32
@@ -223,7 +211,7 @@ test "an index that has decayed is rebuilt" {
 test "an index that the card can't read fails the calls that use it, but not the frame's" {
   camera = fresh(:second, [:directory_indexes])
   make_album(camera, "jul", 30)
-  Card.unreadable_block = index_block("jul")
+  Card.unreadable_block = field_tree("jul", 0x8001).root.block
 
   expect camera.stat(photo("jul", 7)) fails :card_failed
   expect camera.write(photo("jul", 7), "x") fails :card_failed
@@ -235,7 +223,7 @@ test "an index that the card can't read fails the calls that use it, but not the
 test "an index whose pointers have decayed is rebuilt, and loses its old cells' room" {
   camera = fresh(:second, [:directory_indexes])
   make_album(camera, "jul", 400)
-  Card.flip_a_bit(index_block("jul"))
+  Card.flip_a_bit(field_tree("jul", 0x8001).root.block)
 
   used_before = used_blocks()
   expect camera.stat(photo("jul", 7)) == :file(0)
@@ -248,7 +236,7 @@ test "an index whose pointers have decayed is rebuilt, and loses its old cells' 
 test "a change below such an index leaves a lookup nothing to write" {
   camera = fresh(:second, [:directory_indexes])
   for album in ["jul", "jul/2026"] { make_album(camera, album, 400) }
-  Card.flip_a_bit(index_block("jul"))
+  Card.flip_a_bit(field_tree("jul", 0x8001).root.block)
   camera.write("jul/2026/new", "")
 
   Card.reset_counts()
