@@ -89,6 +89,24 @@ test "with no index, the photos on both sides of a decayed block are read"
   }
 }
 
+test "an album whose last block has decayed stops a downgrade, but can be renamed and read"
+    with Card = TestCard { size: 2000 } {
+  laptop = fresh(:third, [:directory_indexes, :inline_data])
+  make_album(laptop, "DCIM", 300, :camera)
+  expect record_of("DCIM").size == 4
+  Card.flip_a_bit(block_of("DCIM", 3))
+
+  Card.reset_counts()
+  expect laptop.downgrade(:first) fails :damaged(_)
+  expect laptop.remove(photo("DCIM", 0, :camera)) fails :damaged(_)
+  expect laptop.write("DCIM/ny.jpg", "x") fails :damaged(_)
+  expect laptop.remove("DCIM") fails :not_empty
+  expect Card.blocks_written == 0 and hytte.access(:first) == :refused
+
+  laptop.rename("DCIM", "old")
+  expect laptop.read(photo("old", 0, :camera)) == "x".bytes
+}
+
 type Change = write | caption | copy_out | move_out | remove | create
 
 // `sound` has the paths that aren't in the bad block, and is brought up to date.

@@ -135,6 +135,25 @@ test "a copy has the fields from the future, in order, and its own blocks for th
   expect used_blocks() == 0
 }
 
+test "a copy has its own block for a field whose tree is a single block" {
+  volume = fresh(each(Generation.all))
+  volume.write("a", picture(1, 9000))
+  future.add_field("a", 0x9000, "", tree_size: 4096)
+  expect field_tree("a", 0x9000).height == 0
+
+  volume.copy_file("a", "b")
+  expect field_tree("a", 0x9000).root.block != field_tree("b", 0x9000).root.block
+  expect audit().size == 3  // It fails if any block has two owners.
+
+  (removed, kept) = each(("a", "b"), ("b", "a"))
+  volume.remove(removed)
+  expect audit().get("/{kept}")?.foreign_fields
+    == [(0x9000, field_tree(kept, 0x9000).encode() + picture(0x9000, 4096))]
+
+  volume.remove(kept)
+  expect used_blocks() == 0
+}
+
 test "a copy of a part is an ordinary file, which a join neither minds nor takes" {
   _ = frame_with_parts()
   camera = hytte.mount(:second)

@@ -3,14 +3,14 @@ import hytte { Feature, Generation, Volume }
 import random { Rng }
 import hytte/device { Card }
 import ../driver/paths
-import ../layout/pointer { Height, Tree }
+import ../layout/pointer { Height, Pointer, Tree }
 import ../layout/records { Record }
 import ../storage/blocks { seal_at }
 import ../storage/headers { Header }
 import ../storage/transactions { Transaction }
 import ./forgery { forge, forge_record }
 import ./future
-import ./helpers { fresh, make_album, names_in, photo, picture, record_of }
+import ./helpers { fresh, make_album, names_in, photo, picture, record_of, sevens, used_blocks }
 import ./test_card { TestCard }
 
 // It's small, so that most of its blocks are in use.
@@ -49,6 +49,42 @@ test "a block that decays never gives a wrong answer" {
       expect is_right
     }
   }
+}
+
+test "a photo whose partly filled last block has decayed is replaced, but not written into"
+    with Card = TestCard { size: 2000 } {
+  frame = fresh(:first)
+  frame.write("a.jpg", sevens(10_000))
+  Card.flip_a_bit(Pointer.load(blocks.read(record_of("a.jpg").tree.root.block, 1), 2 * 8).block)
+
+  ones = List.filled(10_000, u8(1))
+  expect frame.write_at("a.jpg", 0, ones) fails :damaged(_)
+  expect frame.read_at("a.jpg", 0, 8192) == sevens(8192)
+
+  frame.write("a.jpg", ones)
+  expect frame.read("a.jpg") == ones and used_blocks() == 5
+}
+
+// The copy that counts. The card has to have just one page.
+fn bitmap_block() -> Int { 2 + Int(headers.read(:third).header.page_sides[0]) }
+
+test "a card with a decayed bitmap is read but not changed, until it's formatted afresh"
+    with Card = TestCard { size: 2000 } {
+  fresh(:first).write("a", "x")
+  Card.flip_a_bit(bitmap_block())
+
+  generation = each(Generation.all)
+  volume = hytte.mount(generation)
+  expect volume.read("a") == "x".bytes
+  expect volume.remove("a") fails :damaged(_)
+  expect volume.write("b", "") fails :damaged(_)
+  expect hytte.format(generation) fails :already_formatted
+
+  blocks.write(0, blocks.zeros(2))
+  hytte.format(generation)
+  expect names_in(volume, "") == []
+  volume.write("b", "ny")
+  expect volume.read("b") == "ny".bytes
 }
 
 test "a name that could lead elsewhere isn't listed" with Card = TestCard { size: 40 } {
@@ -104,10 +140,10 @@ test "a forged file can't make a copy endless" with Card = TestCard { size: 4000
   expect Card.blocks_written == 0
 }
 
-// Has the bitmap show a block as free, and hand it out next. The card has to have just one page.
+// Has the bitmap show a block as free, and hand it out next.
 fn offer_as_free(block: Int) {
   header = headers.read(:third).header
-  page = 2 + Int(header.page_sides[0])
+  page = bitmap_block()
   bit = block - 4
   var bits = blocks.read(page, 1)
   bits[bit / 8] &= ~(u8(1) << (bit % 8))

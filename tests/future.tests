@@ -17,13 +17,13 @@ pub fn fill_spare_bytes(byte: u8) {
   headers.write(header)
 }
 
-// If the tag is one that owns a tree, the field gets a tree of three blocks.
-pub fn add_field(path: Str, tag: u16, value: [u8]) {
+// If the tag is one that owns a tree, the field gets a tree that holds `picture(tag, tree_size)`.
+pub fn add_field(path: Str, tag: u16, value: [u8], tree_size: Size = 5000) {
   forge_record(:third, path, (edit tx, edit record) => {
     var prefix = List<u8>()
     if tag >= 0x8000 {
       var tree = Tree {}
-      trees.write(edit tx, edit tree, 0, picture(tag, 5000))
+      trees.write(edit tx, edit tree, 0, picture(tag, tree_size))
       prefix = tree.encode()
     }
 

@@ -93,6 +93,40 @@ test "however much room there is, a change only writes more than the frame's for
   }
 }
 
+// Returns the laptop, once the frame has left two albums with no index. Each index takes 3 blocks.
+fn laptop_with_two_albums(spare_blocks: Int) -> Volume {
+  frame = fresh(:first, [:directory_indexes])
+  for album in ["DCIM", "best"] { make_album(frame, album, 300, :camera) }
+  fill_card(frame, "film")
+  shorten_by_blocks(frame, "film", spare_blocks)
+  hytte.mount(:third)
+}
+
+fn index_states(laptop: Volume) -> List<IndexState> {
+  ["DCIM", "best"].map(album => laptop.index_state(album))
+}
+
+test "a change builds the indexes of all that it edited or none, and a lookup builds its own"
+    with Card = TestCard { size: 2000 } {
+  spare_blocks = each(4, 6)
+  laptop = laptop_with_two_albums(spare_blocks)
+  laptop.rename(photo("DCIM", 0, :camera), "best/ny.jpg")
+  if spare_blocks == 6 {
+    expect index_states(laptop) == [:current, :current]
+  } else {
+    expect index_states(laptop) == [:absent, :absent]
+    expect laptop.read("best/ny.jpg") == "x".bytes
+    expect index_states(laptop) == [:absent, :current]
+  }
+}
+
+test "with room for just one index, a copy builds that of its original's directory"
+    with Card = TestCard { size: 2000 } {
+  laptop = laptop_with_two_albums(spare_blocks: 5)
+  laptop.copy_file(photo("DCIM", 0, :camera), "best/ny.jpg")
+  expect index_states(laptop) == [:current, :absent]
+}
+
 // FORMAT.md lets another driver fill a table further than these would.
 fn give_crowded_index(count: Int) {
   var cells = List.filled(4096, u8(0))

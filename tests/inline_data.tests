@@ -2,7 +2,7 @@ import hytte
 import hytte/device { Card, MemoryCard }
 import ./audit { audit }
 import ./future
-import ./helpers { fresh, picture, used_blocks }
+import ./helpers { fresh, picture, sevens, used_blocks }
 
 with Card = MemoryCard.new(100)
 
@@ -70,4 +70,19 @@ test "a small copy takes a block if its fields leave no room for its data" {
   laptop.copy_file("note", "kopi")
   expect laptop.read("kopi") == picture(1, 512) and audit().get("/note") == audit().get("/kopi")
   expect used_blocks() == if unknown_size == 1016 { 2 } else { 3 }
+}
+
+test "a file that's lengthened for a while gives a field the room that its inline data took"
+    with Card = MemoryCard.new(2000) {
+  laptop = fresh(:third, [:inline_data])
+  laptop.write("a", sevens(512))
+  future.add_field("a", 0x3000, picture(1, 300))
+  expect used_blocks() == 1
+  expect laptop.set_field("a", 0x4000, picture(2, 764)) fails :record_full
+
+  laptop.resize("a", 513)
+  laptop.set_field("a", 0x4000, picture(2, 764))
+  laptop.resize("a", 512)
+  expect laptop.read("a") == sevens(512)
+  expect audit().get("/a")?.foreign_fields == [(0x3000, picture(1, 300)), (0x4000, picture(2, 764))]
 }

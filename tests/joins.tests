@@ -119,6 +119,25 @@ test "the parts of two films with the same path and size are never mixed" {
   expect camera.read_at(join("jul/film.005"), 1 << 32, 9) == "END".bytes
 }
 
+test "two films that want one name are both ready, and are joined one after the other" {
+  laptop = fresh(:third, [:directory_indexes, :wide_sizes])
+  for start in ["a", "b"] {
+    laptop.write("film", start)
+    laptop.resize("film", 5 << 30)
+    _ = laptop.downgrade(:first)
+    laptop.enable(:wide_sizes)
+  }
+
+  expect listing() == [("/film", 5, :ready), ("/film", 5, :ready)]
+  expect laptop.join("film.001") == "/film"
+  expect listing() == [("/film", 5, :name_taken)]
+  expect laptop.join("film~2.001") fails :exists
+
+  laptop.rename("film", "old")
+  expect laptop.join("film~2.001") == "/film"
+  expect laptop.read_at("old", 0, 1) == "a".bytes and laptop.read_at("film", 0, 1) == "b".bytes
+}
+
 test "any part gives back the longest of names, and the largest of fields" {
   name = "x".repeat(255)
   camera = camera_with_film(name)
