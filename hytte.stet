@@ -7,6 +7,7 @@ import ./driver/directories { Directory }
 import ./driver/downgrades
 import ./driver/duplicates
 import ./driver/files
+import ./driver/indexing
 import ./driver/joins
 import ./driver/paths
 import ./driver/trails { Trail }
@@ -16,8 +17,9 @@ import ./layout/fields
 import ./layout/records { Record }
 import ./storage/headers
 import ./storage/space { Space }
-import ./storage/transactions { Transaction, is_cleared_to_write }
+import ./storage/transactions { DueIndex, Transaction, is_cleared_to_write }
 import ./storage/views { View }
+import ./driver/indexes
 
 // These cover any call that's added later. All that writes is a format or a transaction, and a
 // transaction is only begun where `read_only` is checked.
@@ -46,8 +48,10 @@ claim never uses Card.read except [
 claim never uses Transaction.turn_on except [Volume.enable]
 claim never uses Transaction.downgrade_flags except [downgrades.downgrade]
 
-// Only an index may be undone, and never an edit that a caller asked for.
-claim never uses Transaction.attempt except [paths.build_indexes, duplicates.copy_file]
+// Indexes are built in one place. Only they may be undone, and never an edit that a caller asked
+// for.
+claim never uses indexes.build except [indexing.try_to_build]
+claim never uses Transaction.attempt except [indexing.try_to_build]
 
 // A directory can only be edited on a trail, since the others here have no transaction.
 claim never uses Directory.open except [
@@ -356,12 +360,17 @@ fn Volume.inspect<T: Owned>(self, path: Str, look: fn(edit View, Record) -> T fa
   lookup = paths.find(edit view, names)
   answer = if lookup.record is some(record) { some(look(edit view, record)) } else { none }
 
-  if lookup.unindexed_depth is some(depth) {
-    // The answer stands without an index, so a card that can't take one is still readable.
-    @commit((edit tx) => paths.reindex(edit tx, names[..=depth])) catch _ {}
+  // The answer stands without an index, so a card that can't take one is still readable.
+  if lookup.due_index is some(due) {
+    @save_index(due) catch _ {}
   }
 
   answer else fail Error.missing
+}
+
+fn Volume.save_index(self, due: DueIndex) {
+  var tx = @begin()
+  if indexing.try_to_build(edit tx, [due]) { tx.commit() }
 }
 
 // An index is only a shortcut, so a new one comes last. If keeping one up to date may be what's in
@@ -369,7 +378,7 @@ fn Volume.inspect<T: Owned>(self, path: Str, look: fn(edit View, Record) -> T fa
 fn Volume.change(self, apply: fn(edit Transaction) fails Error) {
   @commit((edit tx) => {
     apply(edit tx)
-    paths.build_indexes(edit tx)
+    indexing.build_all_due(edit tx)
   }) catch :full | :damaged(_) {
     @commit((edit tx) => {
       tx.view.ignore_indexes()

@@ -22,10 +22,16 @@ pub unique type Directory {
   block_count: Size,
   pub readonly index: indexes.Status,
   located: Map<List<u8>, Size>? = none,  // Each name's block, once `locate_names` has been called.
+  has_new_index: ProofOnly<Bool> = proof_only(false),
 }
-  // An index is only trusted at the revision that it was made for, and only searched if it's
-  // trusted.
-  claim if @index is :current(_) { made_for(@record) == some(@record.revision) }
+  // An index is only trusted at the revision that it was made for, or once it has been built
+  // afresh, and only searched if it's trusted.
+  claim if @index is :current(_) {
+    made_for(@record) == some(@record.revision) or @has_new_index
+  }
+  claim every pub method {
+    if @has_new_index and not old @has_new_index { indexes.build returned _ }
+  }
   claim every pub method {
     if old @index is not :current(_) { Index.blocks_for never called }
   }
@@ -49,6 +55,7 @@ spec fn Slot.spliced(self, packed: [u8], replacement: [u8]) -> [u8] {
 
 pub fn Directory.open(view: View, record: Record) -> Directory {
   claim if succeeds and result.index is :current(_) { made_for(record) == some(record.revision) }
+  claim if succeeds { not result.has_new_index }
 
   // The count limits a search, so a forged index costs no more than a card full of real names.
   claim if succeeds and result.index is :current(index) {
@@ -69,8 +76,8 @@ pub fn children_of(edit view: View, record: Record) -> List<Record> {
 
 pub fn index_of(view: View, record: Record) -> indexes.Status { Directory.open(view, record).index }
 
-// Returns the directory's new record. If this driver keeps indexes, a current one stays so, and any
-// other is built once the transaction holds every block.
+// Returns the directory's new record. If this driver keeps indexes, a current one stays so, a stale
+// one stays stale, and one that's no longer needed is dropped.
 pub fn Directory.close(take self, edit tx: Transaction) -> Record {
   claim if succeeds {
     keeps_unknown_fields(old tx.view.generation, @record, result)
@@ -91,7 +98,7 @@ pub fn Directory.close(take self, edit tx: Transaction) -> Record {
 
   // A stale index is never passed off as current. It has to be built again.
   claim if succeeds and is_behind(@record) {
-    made_for(result) != some(result.revision) or indexes.build returned _
+    made_for(result) != some(result.revision) or @has_new_index
   }
 
   // No generation makes an index for a revision that's yet to come, which the frame might reach.
@@ -107,8 +114,8 @@ pub fn Directory.close(take self, edit tx: Transaction) -> Record {
   if not @deserves_index() {
     @index.free(edit tx)
     record.fields.remove(index_tag)
-  } else if @index is :current(_) or tx.holds_every_block {
-    field = @current_index(edit tx).field_for(record.revision)
+  } else if @index is :current(index) {
+    field = index.field_for(record.revision)
     if not record.fields.set(index_tag, field) { panic("deserves_index found room") }
   } else if @index is :stale(tree) {
     field = indexes.stale_field(@record, tree)
@@ -118,7 +125,7 @@ pub fn Directory.close(take self, edit tx: Transaction) -> Record {
   record
 }
 
-// Whether closing the directory would build or drop an index, even with no edits.
+// Whether `renew_index` has an index to build or drop.
 pub fn Directory.is_due_for_indexing(self, view: View) -> Bool {
   match @index {
     :absent => view.uses_indexes and @deserves_index()
@@ -131,21 +138,27 @@ fn Directory.deserves_index(self) -> Bool {
   @block_count >= min_indexed_blocks and @record.fields.has_room(index_tag, indexes.field_size)
 }
 
-fn Directory.current_index(self, edit tx: Transaction) -> Index {
-  proved require @index is :current(_) or tx.holds_every_block
+// The card couldn't read one of the blocks that a new index has to cover.
+pub data UnreadableDirectory {}
 
-  if @index is :current(index) { return index }
+// Builds a new index if one is due, or drops a stale one that's no longer needed.
+pub fn Directory.renew_index(edit self, edit tx: Transaction) {
+  proved require tx.holds_every_block
+  claim if old tx.holds_every_block { Card.write never called }
+
+  if not @is_due_for_indexing(tx.view) { return }
+  if not @deserves_index() { return replace(edit @index, :absent).free(edit tx) }
 
   var leads = List<Lead>()
   @each_encoded(edit tx.view, (block, bytes) => {
     leads.push(Lead.to(records.name_of(bytes), block))
   }) catch :card_failed {
-    // The call itself doesn't need that block, so it does without the index, as it would for decay.
-    fail Error.damaged("a directory can't be indexed")
+    fail UnreadableDirectory {}
   }
 
   @index.free(edit tx)
-  indexes.build(edit tx, leads)
+  @index = :current(indexes.build(edit tx, leads))
+  @has_new_index = proof_only(true)
 }
 
 pub fn Directory.find(edit self, edit view: View, name: Str) -> Slot? {

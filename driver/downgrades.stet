@@ -40,7 +40,7 @@ pub fn downgrade(edit tx: Transaction, target: Generation) -> List<Split> {
     while next is some(visit) {
       invariant trail.starts_at(tx.root) and if next is some(due) { is_last_listing(due) }
 
-      trail.move_to(edit tx, paths.parse(visit.path))
+      trail.move_to(edit tx, paths.parse(visit.path).map(name => copy name))
       splits.append(rewrite_directory(edit tx, edit trail.directory, visit, target, splits.size))
       next = next_in_the_way(edit walk, edit tx.view, target)
     }

@@ -23,12 +23,8 @@ pub fn copy_file(edit tx: Transaction, source: [Str], target: [Str]) {
   lookup = paths.find(edit tx.view, source)
   original = lookup.record else fail Error.missing
   if original.kind is not :file { fail Error.not_a_file }
+  if lookup.due_index is some(due) { tx.due_indexes.push(due) }
   add_copy(edit tx, original, target)
-
-  // This has to come last, since every block that's added after it is held in memory.
-  if lookup.unindexed_depth is some(depth) {
-    tx.attempt((edit held) => paths.reindex(edit held, source[..=depth]))
-  }
 }
 
 // Nothing is copied until the new name is known to be free.

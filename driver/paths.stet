@@ -4,7 +4,7 @@ import ../device { Card }
 import ../failure { Error }
 import ../layout/pointer { Tree }
 import ../layout/records { Record, is_valid_name }
-import ../storage/transactions { Transaction, keeps_its_header }
+import ../storage/transactions { DueIndex, Transaction, keeps_its_header }
 import ../storage/trees
 import ../storage/views { View }
 import ./directories { Directory }
@@ -17,49 +17,20 @@ pub fn parse(path: Str) -> List<Str> {
   names
 }
 
-// `unindexed_depth` counts the names that lead to the last directory that was due for indexing.
-pub data Lookup { record: Record?, unindexed_depth: Size? = none }
+// `due_index` is for the last directory on the way that's due for one.
+pub data Lookup { record: Record?, due_index: DueIndex? = none }
 
 pub fn find(edit view: View, names: [Str]) -> Lookup {
-  var lookup = Lookup { record: view.header.root }
+  var record: Record? = view.header.root, due_depth: Size? = none
   for depth, name in names {
-    var directory = Directory.open(view, lookup.record else break)
-    lookup.record = directory.find(edit view, name)?.record
-    if directory.is_due_for_indexing(view) { lookup.unindexed_depth = depth }
+    var directory = Directory.open(view, record else break)
+    record = directory.find(edit view, name)?.record
+    if directory.is_due_for_indexing(view) { due_depth = depth }
   }
 
-  lookup
-}
-
-// Brings the indexes along a path up to date. Repeating the search shows up any that has decayed.
-pub fn reindex(edit tx: Transaction, names: [Str]) {
-  proved require not tx.is_root_out
-  claim if succeeds { not tx.is_root_out }
-
-  // Every lookup tries this again until it's committed, so a try that fails mustn't wear the card.
-  claim Card.write never called
-
-  tx.hold_every_block()
-  (parent, name) = split_last(names)
-  var trail = Trail.open(edit tx, parent)
-  _ = trail.directory.find(edit tx.view, name)
-  trail.save(edit tx)
-}
-
-// Ends a change by building the indexes that it put off, if they all fit.
-pub fn build_indexes(edit tx: Transaction) {
-  proved require not tx.is_root_out
-  claim if succeeds { not tx.is_root_out }
-  claim Card.write never called
-
-  due = replace(edit tx.unindexed, [])
-  if due.is_empty() { return }
-
-  tx.attempt((edit held) => {
-    var trail = Trail.open(edit held, [])
-    for names in due { trail.move_to(edit held, names.map(name => name[..])) }
-    trail.save(edit held)
-  })
+  depth = due_depth else return Lookup { record }
+  directory = names[..depth].map(name => copy name)
+  Lookup { record, due_index: DueIndex { directory, searched_for: names[depth] } }
 }
 
 pub fn split_last(names: [Str]) -> ([Str], Str) {

@@ -4,7 +4,7 @@
 import ../device { Card }
 import ../failure { Error }
 import ../layout/records { Record }
-import ../storage/transactions { Transaction, keeps_its_header }
+import ../storage/transactions { DueIndex, Transaction, keeps_its_header }
 import ./directories { Directory, Slot }
 
 pub unique type Trail { above: List<(Directory, Slot)>, pub directory: Directory }
@@ -20,9 +20,22 @@ pub fn Trail.open(edit tx: Transaction, names: [Str]) -> Trail {
   trail
 }
 
+// How many names lead from the root to the trail's directory.
+pub fn Trail.depth(self) -> Size { @above.size }
+
+// How many of a path's first names the trail has already followed.
+pub fn Trail.depth_shared_with(self, names: [Text]) -> Size {
+  var shared = 0
+  while @above.get(shared) is some((_, slot)) and names.get(shared) == slot.record.name {
+    shared += 1
+  }
+
+  shared
+}
+
 // Saves only the directories that aren't on the new path. So a change that edits many, in the order
 // of a walk, opens and saves each of them once.
-pub fn Trail.move_to(edit self, edit tx: Transaction, names: [Str]) {
+pub fn Trail.move_to(edit self, edit tx: Transaction, names: [Text]) {
   proved require @starts_at(tx.root)
   claim if succeeds { @starts_at(tx.root) }
   claim before Card.write(_, _) { keeps_its_header() }
@@ -38,11 +51,7 @@ pub fn Trail.move_to(edit self, edit tx: Transaction, names: [Str]) {
     }
   }
 
-  var shared = 0
-  while @above.get(shared) is some((_, slot)) and names.get(shared) == slot.record.name {
-    shared += 1
-  }
-
+  shared = @depth_shared_with(names)
   if shared < @above.size {
     @climb_to(edit tx, shared)
 
@@ -50,7 +59,7 @@ pub fn Trail.move_to(edit self, edit tx: Transaction, names: [Str]) {
     if shared < names.size { @directory.locate_names(edit tx.view) }
   }
 
-  @descend(edit tx, names[shared..])
+  @descend(edit tx, names[shared..].map(name => name[..]))
 }
 
 fn Trail.descend(edit self, edit tx: Transaction, names: [Str]) {
@@ -83,13 +92,13 @@ pub fn Trail.save(take self, edit tx: Transaction) {
   }
 
   @climb_to(edit tx, 0)
-  @put_off_index(edit tx)
+  @note_if_due_for_indexing(edit tx)
   root = (take @directory).close(edit tx)
   tx.check_in_root(root)
 }
 
 // Saves directories into their parents, until only `depth` are left above.
-fn Trail.climb_to(edit self, edit tx: Transaction, depth: Size) {
+pub fn Trail.climb_to(edit self, edit tx: Transaction, depth: Size) {
   proved require @starts_at(tx.root)
   claim if succeeds { @starts_at(tx.root) }
   claim if old tx.holds_every_block { Card.write never called }
@@ -114,17 +123,16 @@ fn Trail.climb_to(edit self, edit tx: Transaction, depth: Size) {
     invariant Directory.close.calls.size == old @above.size - @above.size
     invariant is_next_to_close(@directory, old @directory)
 
-    @put_off_index(edit tx)
+    @note_if_due_for_indexing(edit tx)
     (parent, slot) = @above.pop() else panic("the loop checked")
     record = replace(edit @directory, parent).close(edit tx)
     @directory.replace(edit tx, slot, record)
   }
 }
 
-// Whether a new index fits isn't known until the rest of the change has been made.
-fn Trail.put_off_index(self, edit tx: Transaction) {
-  if @directory.is_due_for_indexing(tx.view) and not tx.holds_every_block {
-    tx.unindexed.push(@above.map(((_, slot)) => copy slot.record.name))
+fn Trail.note_if_due_for_indexing(self, edit tx: Transaction) {
+  if @directory.is_due_for_indexing(tx.view) {
+    tx.due_indexes.push(DueIndex { directory: @above.map(((_, slot)) => copy slot.record.name) })
   }
 }
 

@@ -25,9 +25,13 @@ pub unique type Transaction {
   pub readonly is_root_out: ProofOnly<Bool> = proof_only(false),
   pub readonly caller_tag: ProofOnly<ApplicationTag?> = proof_only(none),
   pub readonly holds_every_block: Bool = false,
-  pub unindexed: List<List<Text>> = [],  // The paths of directories whose indexes were put off.
+  pub due_indexes: List<DueIndex> = [],
   space: Space,
 }
+
+// The path of a directory that's due for an index, which driver/indexing.stet will try to build. If
+// it was only searched, and not edited, `searched_for` is the name that was wanted.
+pub data DueIndex { directory: List<Text>, searched_for: Text? = none }
 
 pub fn Transaction.begin(generation: Generation) -> Transaction {
   claim before blocks.write(_, _) { is_cleared_to_write(generation) }
@@ -102,25 +106,26 @@ pub fn Transaction.ensure_room(self, block_count: Int) {
 // From here on nothing is written before the commit, however much memory that takes.
 pub fn Transaction.hold_every_block(edit self) { @holds_every_block = true }
 
-// Takes a step that the change can do without. It's undone if it meets damage or doesn't fit, and
-// the card is none the worse for that.
-pub fn Transaction.attempt(edit self, step: fn(edit Transaction) fails Error) {
+// Takes a step that the change can do without, and returns whether it was kept. It's undone if it
+// returns false or leaves too little room.
+pub fn Transaction.attempt(edit self, step: fn(edit Transaction) -> Bool fails Error) -> Bool {
   proved require not @is_root_out
   claim if succeeds { not @is_root_out }
 
-  @hold_every_block()
-  before = (copy @root, @directory_blocks, copy @space, copy @view.unwritten)
-  fits = {
-    step(edit self)
-    @leaves_enough_room()
-  } catch :full | :damaged(_) {
-    false
+  // This shows that enough is saved. The card needs no undoing, since the step's blocks are held in
+  // memory, and nor does the view's cache, which only has what's on the card.
+  claim if succeeds and not result {
+    identical(self, Transaction { ..old self, view: @view, holds_every_block: true })
+      and identical(@view.unwritten, old @view.unwritten)
   }
 
-  if not fits {
-    (@root, @directory_blocks, @space, @view.unwritten) = before
-    @is_root_out = proof_only(false)
-  }
+  @hold_every_block()
+  before = (copy @root, @directory_blocks, copy @due_indexes, copy @space, copy @view.unwritten)
+  if step(edit self) and @leaves_enough_room() { return true }
+
+  (@root, @directory_blocks, @due_indexes, @space, @view.unwritten) = before
+  @is_root_out = proof_only(false)
+  false
 }
 
 // Holds the block in memory for now, since one change often replaces the same block many times.
