@@ -2,7 +2,8 @@
 
 import ../device { Card, block_size }
 import ../failure { Error }
-import ../layout/fields { index_tag, two_bytes }
+import ../layout/fields { index_tag }
+import ../layout/packing { Encoded, is_block_of, pack, records_in, room_in_block }
 import ../layout/pointer { Tree }
 import ../layout/records { Record, keeps_unknown_fields }
 import ../storage/transactions { Transaction, keeps_its_header }
@@ -10,8 +11,6 @@ import ../storage/trees
 import ../storage/views { View }
 import ./indexes { Index, Lead, is_ahead, is_behind, made_for }
 
-const records_at = 2
-const room_in_block = block_size - records_at
 const blocks_per_request = 32
 const min_indexed_blocks = 2
 
@@ -150,8 +149,8 @@ pub fn Directory.renew_index(edit self, edit tx: Transaction) {
   if not @deserves_index() { return replace(edit @index, :absent).free(edit tx) }
 
   var leads = List<Lead>()
-  @each_encoded(edit tx.view, (block, bytes) => {
-    leads.push(Lead.to(records.name_of(bytes), block))
+  @each_encoded(edit tx.view, (block, encoded) => {
+    leads.push(Lead.to(encoded.name(), block))
   }) catch :card_failed {
     fail UnreadableDirectory {}
   }
@@ -186,7 +185,7 @@ pub fn Directory.locate_names(edit self, edit view: View) {
   if @index is :current(_) or @located is not none { return }
 
   var blocks = Map<List<u8>, Size>()
-  @each_encoded(edit view, (block, bytes) => blocks[records.name_of(bytes)] = block)
+  @each_encoded(edit view, (block, encoded) => blocks[encoded.name()] = block)
   @located = blocks
 }
 
@@ -237,7 +236,7 @@ pub fn Directory.records(self, edit view: View) -> List<Record> {
   }
 
   var all = List<Record>()
-  @each_encoded(edit view, (_, bytes) => all.push(Record.decode(bytes)))
+  @each_encoded(edit view, (_, encoded) => all.push(Record.decode(encoded.bytes)))
 
   // A name such as "../x" would lead astray whoever makes a path of it.
   if not all.all(record => records.is_valid_name(record.name)) {
@@ -353,14 +352,12 @@ fn Directory.top_up(edit self, edit tx: Transaction, block: Size, packed: [u8]) 
   last = @block_count - 1
   donor = @read_block(edit tx.view, last)
   var moved = 0
-  while moved < donor.size {
-    length = records.length_of(donor[moved..])
-    if packed.size + moved + length > room_in_block { break }
+  for encoded in records_in(donor) {
+    if packed.size + encoded.to() > room_in_block { break }
 
-    name = records.name_of(donor[moved..])
-    @index.note_removed(edit tx, name, last)
-    @note_added(edit tx, name, block)
-    moved += length
+    @index.note_removed(edit tx, encoded.name(), last)
+    @note_added(edit tx, encoded.name(), block)
+    moved = encoded.to()
   }
 
   @write_block(edit tx, block, packed + donor[..moved])
@@ -390,37 +387,20 @@ pub fn Directory.replace_all(edit self, edit tx: Transaction, listed: Record, al
   @block_count = blocks.size
 }
 
-fn pack(all: [Record]) -> List<List<u8>> {
-  claim result.flat_map(packed => packed) == all.flat_map(record => record.encoding())
-
-  var blocks = List<List<u8>>()
-  for at, record in all {
-    invariant blocks.flat_map(packed => packed) == all[..at].flat_map(done => done.encoding())
-
-    bytes = record.encode()
-    if edit blocks.last() is some(last) and last.size + bytes.size <= room_in_block {
-      last.extend(bytes)
-    } else {
-      blocks.push(bytes)
-    }
-  }
-
-  blocks
-}
-
 fn find_in_block(block: Size, packed: [u8], name: Str) -> Slot? {
   claim if succeeds and result is some(slot) {
     slot.block == block and slot.record.name == name and slot.is_in(packed)
   }
 
-  var from = 0
-  while from < packed.size {
-    to = from + records.length_of(packed[from..])
-    if records.name_of(packed[from..]) == name.bytes {
-      return Slot { record: Record.decode(packed[from..]), block, from, to }
+  for encoded in records_in(packed) {
+    if encoded.name() == name.bytes {
+      return Slot {
+        record: Record.decode(encoded.bytes),
+        block,
+        from: encoded.from,
+        to: encoded.to(),
+      }
     }
-
-    from = to
   }
 
   none
@@ -433,35 +413,21 @@ fn Directory.scan(self, edit view: View, search: fn(Size, [u8]) -> Slot? fails E
     count = min(blocks_per_request, @block_count - first)
     trees.read(edit view, @tree, first * block_size, edit buffer[..count * block_size])
     for at in 0..count {
-      if search(first + at, records_in(buffer[at * block_size..])) is some(slot) { return slot }
+      if search(first + at, packing.packed_in(buffer[at * block_size..])) is some(slot) {
+        return slot
+      }
     }
   }
 
   none
 }
 
-// Visits each record's bytes, with the number of its block.
-fn Directory.each_encoded(self, edit view: View, visit: fn(Size, [u8]) fails Error) {
+// Visits each record, with the number of its block.
+fn Directory.each_encoded(self, edit view: View, visit: fn(Size, Encoded) fails Error) {
   _ = @scan(edit view, (block, packed) => {
-    var rest = packed
-    while not rest.is_empty() {
-      length = records.length_of(rest)
-      visit(block, rest[..length])
-      rest = rest[length..]
-    }
-
+    for encoded in records_in(packed) { visit(block, encoded) }
     none
   })
-}
-
-spec fn is_block_of(block: [u8], packed: [u8]) -> Bool {
-  block.size == 4096 and (two_bytes(packed.size) + packed).is_prefix_of(block)
-}
-
-fn records_in(block: [u8]) -> [u8] {
-  size = Int(block.load_le16(0))
-  if not (1 <= size <= room_in_block) { fail Error.damaged("a directory's block is malformed") }
-  block[records_at..records_at + size]
 }
 
 fn Directory.read_block(self, edit view: View, block: Size) -> List<u8> {
@@ -473,7 +439,7 @@ fn Directory.read_block(self, edit view: View, block: Size) -> List<u8> {
 
   var bytes = [u8(0); block_size]
   trees.read(edit view, @tree, block * block_size, edit bytes)
-  records_in(bytes)
+  packing.packed_in(bytes)
 }
 
 fn Directory.write_block(edit self, edit tx: Transaction, block: Size, packed: [u8]) {
@@ -482,8 +448,7 @@ fn Directory.write_block(edit self, edit tx: Transaction, block: Size, packed: [
   }
 
   var bytes = [u8(0); block_size]
-  bytes.store_le16(0, u16(packed.size))
-  bytes[records_at..records_at + packed.size].copy_from(packed)
+  packing.store(packed, edit bytes)
   trees.write(edit tx, edit @tree, block * block_size, bytes)
 }
 
