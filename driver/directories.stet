@@ -19,7 +19,7 @@ pub unique type Directory {
   tree: Tree,
   block_count: Size,
   pub readonly index: indexes.Status,
-  located: Map<List<u8>, Size>? = none,  // Each name's block, once `locate_names` has been called.
+  hints: Map<List<u8>, Size>? = none,  // Each name's block, once `gather_hints` has been called.
   has_new_index: ProofOnly<Bool> = proof_only(false),
 }
   // An index is only trusted at the revision that it was made for, or once it has been built

@@ -19,6 +19,8 @@ test "a directory agrees with a plain map, and takes no space once it's empty" (
   headers.format(Flags {})
   var tx = Transaction.begin(:first), model = Map<Int, Record>()
   var directory = Directory.open(tx.view, tx.root)
+  if each(true, false) { directory.gather_hints(edit tx.view) }
+
   fill = List.filled_by(12, key => Step.put(key, 2))
   drain = List.filled_by(12, key => Step.remove(key))
   for step in fill + steps + drain {
@@ -34,6 +36,7 @@ test "a directory agrees with a plain map, and takes no space once it's empty" (
         _ = model.swap_remove(key)
         if directory.find(edit tx.view, "photo {key}") is some(slot) {
           directory.remove(edit tx, slot)
+          expect directory.find(edit tx.view, "photo {key}") is none
         }
       }
     }

@@ -56,7 +56,7 @@ pub fn Trail.move_to(edit self, edit tx: Transaction, names: [Text]) {
     @climb_to(edit tx, shared)
 
     // It may come back here once for each of this directory's names.
-    if shared < names.size { @directory.locate_names(edit tx.view) }
+    if shared < names.size { @directory.gather_hints(edit tx.view) }
   }
 
   @descend(edit tx, names[shared..].map(name => name[..]))

@@ -70,7 +70,7 @@ pub fn Directory.remove(edit self, edit tx: Transaction, slot: Slot) {
 
   var packed = @block_with(edit tx.view, slot)
   packed.remove_range(slot.from, slot.to)
-  @index.note_removed(edit tx, slot.record.name, slot.block)
+  @note_removed(edit tx, slot.record.name, slot.block)
   if slot.block == @block_count - 1 {
     @write_last_block(edit tx, packed)
   } else {
@@ -111,7 +111,7 @@ fn Directory.top_up(edit self, edit tx: Transaction, block: Size, packed: [u8]) 
   for encoded in records_in(donor) {
     if packed.size + encoded.to() > room_in_block { break }
 
-    @index.note_removed(edit tx, encoded.name(), last)
+    @note_removed(edit tx, encoded.name(), last)
     @note_added(edit tx, encoded.name(), block)
     moved = encoded.to()
   }
@@ -134,8 +134,7 @@ pub fn Directory.replace_all(edit self, edit tx: Transaction, listed: Record, al
     fail Error.damaged("two directories have the same path")
   }
 
-  if @index is :current(index) { @index = :stale(index.tree) }
-  @located = none
+  @forget_where_names_are()
   trees.truncate(edit tx, edit @tree, 0)
 
   blocks = pack(all)

@@ -29,11 +29,22 @@ pub fn Directory.find(edit self, edit view: View, name: Str) -> Slot? {
     }
   }
 
-  if @located is some(blocks) and blocks.get(name) is some(block) {
+  // Unlike an index, hints only say where to look first, and never that a name is missing.
+  if @hints is some(hints) and hints.get(name) is some(block) {
     if @search_past_bad_blocks([block], edit view, name) is some(slot) { return slot }
   }
 
   @search_all_past_bad_blocks(edit view, name)
+}
+
+// Reads the directory once, so that many searches are quick even with no current index. The hints
+// stay in memory, so they need neither the feature nor any room on the card.
+pub fn Directory.gather_hints(edit self, edit view: View) {
+  if @index is :current(_) or @hints is not none { return }
+
+  var hints = Map<List<u8>, Size>()
+  @visit_until_bad_block(edit view, (block, encoded) => hints[encoded.name()] = block)
+  @hints = hints
 }
 
 fn Directory.search_index_past_bad_blocks(self, index: Index, edit view: View, name: Str) -> Slot? {

@@ -1,4 +1,5 @@
-// Keeping a directory's index in step with it. driver/indexing.stet says when a new one is built.
+// Keeping a directory's index and hints in step with it. driver/indexing.stet says when a new index
+// is built.
 
 part of directories
 
@@ -55,16 +56,19 @@ fn Directory.save_index_in(self, edit tx: Transaction, edit record: Record) {
   }
 }
 
-// Reads the directory once, so that later searches are quick even with no current index.
-pub fn Directory.locate_names(edit self, edit view: View) {
-  if @index is :current(_) or @located is not none { return }
-
-  var blocks = Map<List<u8>, Size>()
-  @visit_until_bad_block(edit view, (block, encoded) => blocks[encoded.name()] = block)
-  @located = blocks
-}
-
+// Every record that comes or goes is reported here, for the index and the hints alike.
 fn Directory.note_added(edit self, edit tx: Transaction, name: [u8], block: Size) {
   @index.note_added(edit tx, name, block)
-  if edit @located is some(blocks) { blocks[name] = block }
+  if edit @hints is some(hints) { hints[name] = block }
+}
+
+fn Directory.note_removed(edit self, edit tx: Transaction, name: [u8], block: Size) {
+  @index.note_removed(edit tx, name, block)
+  if edit @hints is some(hints) { _ = hints.swap_remove(name) }
+}
+
+// For an edit that moves every record.
+fn Directory.forget_where_names_are(edit self) {
+  if @index is :current(index) { @index = :stale(index.tree) }
+  @hints = none
 }
