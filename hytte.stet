@@ -10,6 +10,7 @@ import ./driver/files
 import ./driver/indexing
 import ./driver/joins
 import ./driver/paths
+import ./driver/splits
 import ./driver/trails { Trail }
 import ./failure
 import ./layout/features { Flags, can_preserve, can_understand }
@@ -76,7 +77,7 @@ pub type Generation = features.Generation
 pub type Feature = features.Feature
 pub type Access = features.Access
 pub type ApplicationTag = fields.ApplicationTag
-pub type Split = downgrades.Split
+pub type Split = splits.Split
 pub type SplitFile = joins.SplitFile
 pub type Readiness = joins.Readiness
 pub type Error = failure.Error
@@ -169,9 +170,9 @@ pub fn Volume.downgrade(self, target: Generation) -> List<Split> fails Error use
     last headers.write(header) returned _ and can_preserve(target, header.flags)
   }
 
-  var splits = List<Split>()
-  @change((edit tx) => splits = downgrades.downgrade(edit tx, target))
-  splits
+  var made = List<Split>()
+  @change((edit tx) => made = downgrades.downgrade(edit tx, target))
+  made
 }
 
 // Given any part of a split file, replaces the parts in its directory with the whole file, all or

@@ -1,22 +1,16 @@
 // Rewriting a volume so that an older generation can write to it.
 
-import ../device { Card, block_size }
-import ../failure { Error }
+import ../device { Card }
 import ../layout/features { Feature, Generation, can_preserve, keeps_unknown_flags }
 import ../layout/fields { part_tag }
-import ../layout/records { Record, keeps_other_unknown_fields, keeps_unknown_fields, max_name_size }
+import ../layout/records { Record, keeps_other_unknown_fields, keeps_unknown_fields }
 import ../storage/transactions { Transaction, keeps_its_header }
-import ../storage/trees
 import ../storage/views { View }
 import ./directories { Directory }
 import ./files
-import ./parts { Origin }
-import ./paths
+import ./splits { Split, Splitter }
 import ./trails { Trail }
 import ./walks { Visit, Walk }
-
-// A file that was too large, and the paths of the files that now hold its bytes, in order.
-pub data Split { path: Text, parts: List<Text> }
 
 // Touches only the directories that hold something in the target's way. Indexes aren't in its way.
 pub fn downgrade(edit tx: Transaction, target: Generation) -> List<Split> {
@@ -27,42 +21,32 @@ pub fn downgrade(edit tx: Transaction, target: Generation) -> List<Split> {
     keeps_unknown_flags(old tx.view.generation, old tx.flags, tx.flags)
   }
 
-  claim before rewrite_directory(_, _, visit, _, _) { is_last_listing(visit) }
-
-  var splits = List<Split>()
-  if tx.flags.access_for(target) is :read_write { return splits }
-
-  // The walk reads the volume as it was, which stays intact until the commit.
-  var walk = Walk.new(tx.root)
-  var next = next_in_the_way(edit walk, edit tx.view, target)
-  if next is not none {
-    var trail = Trail.open(edit tx, [])
-    while next is some(visit) {
-      invariant trail.starts_at(tx.root) and if next is some(due) { is_last_listing(due) }
-
-      trail.move_to(edit tx, paths.parse(visit.path).map(name => copy name))
-      splits.append(rewrite_directory(edit tx, edit trail.directory, visit, target, splits.size))
-      next = next_in_the_way(edit walk, edit tx.view, target)
-    }
-
-    trail.save(edit tx)
+  claim before rewrite_directory(_, _, visit, _, _) {
+    last directories.children_of(_, visit.directory) returned listed and listed == visit.children
   }
 
+  var all = List<Split>()
+  if tx.flags.access_for(target) is :read_write { return all }
+
+  // The walk reads the volume as it was, which stays intact until the commit. The trail isn't
+  // opened until it's needed, since saving it changes the root.
+  var walk = Walk.new(tx.root), opened: Trail? = none
+  while walk.next(edit tx.view) is some(visit) {
+    invariant if opened is some(trail) { trail.starts_at(tx.root) } else { not tx.is_root_out }
+
+    if visit.children.all(child => obstacle(tx.view, child, target) is none) { continue }
+
+    var trail = opened.take() else Trail.open(edit tx, [])
+    trail.move_to(edit tx, walk.names)
+    var splitter = Splitter.new(walk.path(), visit.children, earlier_splits: all.size)
+    rewrite_directory(edit tx, edit trail.directory, visit, target, edit splitter)
+    all.append(splitter.into_splits())
+    opened = trail
+  }
+
+  if opened.take() is some(trail) { trail.save(edit tx) }
   tx.downgrade_flags(target)
-  splits
-}
-
-fn next_in_the_way(edit walk: Walk, edit view: View, target: Generation) -> Visit? {
-  claim if succeeds and result is some(visit) { is_last_listing(visit) }
-
-  loop {
-    visit = try walk.next(edit view)
-    if visit.children.any(child => obstacle(view, child, target) is not none) { return visit }
-  }
-}
-
-spec fn is_last_listing(visit: Visit) -> Bool {
-  last directories.children_of(_, visit.directory) returned listed and listed == visit.children
+  all
 }
 
 fn obstacle(view: View, record: Record, target: Generation) -> Feature? {
@@ -75,20 +59,19 @@ fn rewrite_directory(
   edit opened: Directory,
   visit: Visit,
   target: Generation,
-  earlier_splits: Size,
-) -> List<Split> {
+  edit splitter: Splitter,
+) {
   claim before Card.write(_, _) { keeps_its_header() }
   claim before Directory.replace_all(_, _, listed, all) {
     listed == visit.directory
-      and every child in visit.children { is_carried_into(all, child, old tx.view.generation) }
+      and every child in visit.children { survives_downgrade(all, child, old tx.view.generation) }
   }
 
-  Visit { path, directory, children } = visit
-  var rewritten = List<Record>(), splits = List<Split>(), room_needed = 0
-  var taken = Set.of(children.map(child => copy child.name))
+  Visit { directory, children } = visit
+  var rewritten = List<Record>()
   for done, child in children {
     invariant every earlier in children[..done] {
-      is_carried_into(rewritten, earlier, old tx.view.generation)
+      survives_downgrade(rewritten, earlier, old tx.view.generation)
     }
 
     match obstacle(tx.view, child, target) {
@@ -98,34 +81,16 @@ fn rewrite_directory(
         files.move_out_of_line(edit tx, edit record)
         rewritten.push(record)
       }
-      some(:wide_sizes) => {
-        // A file that's all holes can have more parts than would fit in memory, let alone the card.
-        room_needed += least_room_for_parts(tx.view, child)
-        tx.ensure_room(room_needed / block_size)
-
-        origin = Origin.for_file(tx.view, child, earlier_splits + splits.size)
-        pieces = files.split(edit tx, child)
-        names = part_names(child.name, pieces.size, taken)
-        taken.extend(names)
-        for at, name in names {
-          rewritten.push(parts.with_note(Record { ..pieces[at], name }, origin, at))
-        }
-
-        splits.push(Split {
-          path: "{path}/{child.name}",
-          parts: names.map(name => "{path}/{name}"),
-        })
-      }
+      some(:wide_sizes) => rewritten.append(splitter.split(edit tx, child))
     }
   }
 
   opened.replace_all(edit tx, directory, rewritten)
-  splits
 }
 
 // A directory's record isn't touched. A file keeps its unknown fields, and unless it's wide, its
 // name and any note too.
-spec fn is_carried_into(all: [Record], child: Record, generation: Generation) -> Bool {
+spec fn survives_downgrade(all: [Record], child: Record, generation: Generation) -> Bool {
   any record in all {
     record == child
       or (child.kind is :file
@@ -134,26 +99,5 @@ spec fn is_carried_into(all: [Record], child: Record, generation: Generation) ->
         } else {
           keeps_unknown_fields(generation, child, record) and record.name == child.name
         })
-  }
-}
-
-// In bytes. A part's record is longer than the file's name, even if that has to be shortened.
-fn least_room_for_parts(view: View, file: Record) -> Int {
-  size = files.size_of(view, file) else fail Error.too_large
-  size.ceil_div(trees.part_size) * max(records.min_length, file.name.size)
-}
-
-// "film.001", "film.002" and so on. If one of those is taken, "film~2.001" and so on.
-fn part_names(name: Str, count: Size, taken: Set<Text>) -> List<Text> {
-  claim result.size == count
-
-  digits = max(3, "{count}".size)
-  var attempt = 1
-  loop {
-    mark = if attempt == 1 { "" } else { "~{attempt}" }
-    stem = name.first_bytes(max_name_size - mark.size - 1 - digits)
-    names = List.filled_by(count, at => "{stem}{mark}.{(at + 1).zero_pad(digits)}")
-    if not names.any(candidate => taken.has(candidate)) { return names }
-    attempt += 1
   }
 }

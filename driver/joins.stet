@@ -24,9 +24,13 @@ pub data SplitFile { path: Text, parts: List<Text>, part_count: Size, readiness:
 
 pub fn survey(edit view: View) -> List<SplitFile> {
   var found = List<SplitFile>(), walk = Walk.new(view.header.root)
-  while walk.next(edit view) is some(Visit { path, children, .. }) {
+  while walk.next(edit view) is some(Visit { children, .. }) {
+    all_parts = parts_among(children)
+    if all_parts.is_empty() { continue }
+
+    path = walk.path()
     names = Set.of(children.map(child => copy child.name))
-    for origin, present in parts_among(children).group_by(part => part.note.origin) {
+    for origin, present in all_parts.group_by(part => part.note.origin) {
       found.push(SplitFile {
         path: "{path}/{origin.name}",
         parts: present.map(part => "{path}/{part.record.name}"),
@@ -47,7 +51,7 @@ pub fn join(edit tx: Transaction, names: [Str]) -> Text {
   claim before Card.write(_, _) { keeps_its_header() }
   claim before paths.replace_records(_, _, listed, all) {
     last directories.children_of(_, listed) returned held
-      and every child in held { is_carried_into(all, child, old tx.view.generation) }
+      and every child in held { survives_join(all, child, old tx.view.generation) }
   }
 
   claim before paths.replace_records(_, _, _, all) {
@@ -67,7 +71,7 @@ pub fn join(edit tx: Transaction, names: [Str]) -> Text {
 }
 
 // A record is only left out if it's an unchanged part, and then none of its fields is lost.
-spec fn is_carried_into(all: [Record], child: Record, generation: Generation) -> Bool {
+spec fn survives_join(all: [Record], child: Record, generation: Generation) -> Bool {
   all.has(child)
     or (Part.of(child) is some(part)
       and part.is_as_split()
