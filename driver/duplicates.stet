@@ -15,47 +15,37 @@ pub fn copy_file(edit tx: Transaction, source: [Str], target: [Str]) {
   proved require not tx.is_root_out
   claim if succeeds { not tx.is_root_out }
   claim before Card.write(_, _) { keeps_its_header() }
-  claim before add_copy(_, original, names) {
+  claim before duplicate(_, original) {
     last paths.find(_, source) returned found
-      and (found.record, original.kind, names) == (some(original), :file, target)
+      and (found.record, original.kind) == (some(original), :file)
+      and last Directory.find(_, _, name) returned none
+      and name == target.last()
+  }
+
+  claim before Trail.save(trail, _) {
+    last duplicate returned file
+      and last Directory.add(directory, _, added) returned _
+      and added == Record { ..file, name: added.name }
+      and added.name == target.last()
+      and identical(trail.directory, directory)
   }
 
   lookup = paths.find(edit tx.view, source)
   original = lookup.record else fail Error.missing
   if original.kind is not :file { fail Error.not_a_file }
   if lookup.due_index is some(due) { tx.due_indexes.push(due) }
-  add_copy(edit tx, original, target)
-}
 
-// Nothing is copied until the new name is known to be free.
-fn add_copy(edit tx: Transaction, original: Record, names: [Str]) {
-  proved require not tx.is_root_out
-  claim if succeeds { not tx.is_root_out }
-  claim before Card.write(_, _) { keeps_its_header() }
-  claim before duplicate(_, copied, name) {
-    copied == original and name == names.last() and last Directory.find(_, _, name) returned none
-  }
-
-  claim before Trail.save(trail, _) {
-    last duplicate returned file
-      and last Directory.add(directory, _, added) returned _
-      and added == file
-      and identical(trail.directory, directory)
-  }
-
-  (parent, name) = paths.split_last(names)
-  var trail = paths.open_to_add(edit tx, parent, name)
-  trail.directory.add(edit tx, duplicate(edit tx, original, name))
-  trail.save(edit tx)
+  // Nothing is copied until the new name is known to be free.
+  vacancy = paths.reserve(edit tx, target)
+  vacancy.fill(edit tx, duplicate(edit tx, original))
 }
 
 // The copy shares no block with the original. It has the same revision, so that a later driver's
 // field that was made for some revision, as an index is, stays as current or as stale as it was.
-fn duplicate(edit tx: Transaction, original: Record, name: Str) -> Record {
+fn duplicate(edit tx: Transaction, original: Record) -> Record {
   claim never uses Transaction.free_block
   claim if succeeds {
     (result.kind, result.size, result.revision) == (original.kind, original.size, original.revision)
-      and result.name == name
   }
 
   claim if succeeds { result.fields.get(part_tag) is none }
@@ -65,7 +55,7 @@ fn duplicate(edit tx: Transaction, original: Record, name: Str) -> Record {
     }
   }
 
-  var file = Record { ..original, name }
+  var file = original
 
   // With the note, a join would find two parts for one position, or use up the copy.
   file.fields.remove(part_tag)

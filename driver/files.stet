@@ -75,8 +75,8 @@ fn rewrite(
     contents.grow_to(new_size, 0)
     contents[offset..offset + data.size].copy_from(data)
     set_size(tx.view, edit record, new_size)
-    trees.truncate(edit tx, edit record.tree, 0)
-    if not record.fields.set(inline_data_tag, contents) { panic("fits_inline found room") }
+    trees.free(edit tx, record.tree)
+    put_inline(edit record, contents)
   } else {
     move_out_of_line(edit tx, edit record)
     set_size(tx.view, edit record, new_size)
@@ -140,6 +140,12 @@ fn inline_data(view: View, record: Record) -> List<u8>? {
   data
 }
 
+// The record lets go of its tree without freeing it, since a copy's tree is still the original's.
+fn put_inline(edit record: Record, contents: [u8]) {
+  record.tree = Tree {}
+  if not record.fields.set(inline_data_tag, contents) { panic("fits_inline found room") }
+}
+
 pub fn move_out_of_line(edit tx: Transaction, edit record: Record) {
   claim keeps_unknown_fields(old tx.view.generation, old record, record)
 
@@ -179,9 +185,7 @@ pub fn duplicate_contents(edit tx: Transaction, edit record: Record) {
 
   size = size_of(tx.view, record) else fail Error.too_large
   if inline_data(tx.view, record) is none and fits_inline(tx.view, record, size) {
-    contents = read(edit tx.view, record, 0, size)
-    record.tree = Tree {}
-    if not record.fields.set(inline_data_tag, contents) { panic("fits_inline found room") }
+    put_inline(edit record, read(edit tx.view, record, 0, size))
   } else {
     record.tree = trees.duplicate(edit tx, record.tree)
   }

@@ -8,10 +8,11 @@ import ../layout/records { Record, keeps_other_unknown_fields }
 import ../storage/transactions { Transaction, keeps_its_header }
 import ../storage/trees
 import ../storage/views { View }
-import ./directories
+import ./directories { Directory }
 import ./files
 import ./parts { Origin, Part }
 import ./paths
+import ./trails { Trail }
 import ./walks { Visit, Walk }
 
 // The first thing that keeps a file's parts from being joined, if anything does.
@@ -49,13 +50,19 @@ pub fn join(edit tx: Transaction, names: [Str]) -> Text {
   proved require not tx.is_root_out
   claim if succeeds { not tx.is_root_out }
   claim before Card.write(_, _) { keeps_its_header() }
-  claim before paths.replace_records(_, _, listed, all) {
+  claim before Directory.replace_all(_, _, listed, all) {
     last directories.children_of(_, listed) returned held
       and every child in held { survives_join(all, child, old tx.view.generation) }
   }
 
-  claim before paths.replace_records(_, _, _, all) {
+  claim before Directory.replace_all(_, _, _, all) {
     last whole_file returned whole and all.has(whole)
+  }
+
+  claim before Trail.save(trail, _) {
+    last Directory.replace_all(repacked, _, listed, _) returned _
+      and identical(trail.directory, repacked)
+      and repacked.record == listed
   }
 
   name = names.last() else fail Error.not_a_part
@@ -66,7 +73,9 @@ pub fn join(edit tx: Transaction, names: [Str]) -> Text {
   origin = Part.of(given)?.note.origin else fail Error.not_a_part
 
   whole = whole_file(edit tx, origin, ready_parts(origin, children))
-  paths.replace_records(edit tx, parent, directory, with_parts_replaced(children, origin, whole))
+  var trail = Trail.open(edit tx, parent)
+  trail.directory.replace_all(edit tx, directory, with_parts_replaced(children, origin, whole))
+  trail.save(edit tx)
   "{parent.map(step => "/{step}").join("")}/{origin.name}"
 }
 

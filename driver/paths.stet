@@ -33,7 +33,7 @@ pub fn find(edit view: View, names: [Str]) -> Lookup {
   Lookup { record, due_index: DueIndex { directory, searched_for: names[depth] } }
 }
 
-pub fn split_last(names: [Str]) -> ([Str], Str) {
+fn split_last(names: [Str]) -> ([Str], Str) {
   name = names.last() else fail Error.invalid_path
   (names[..names.size - 1], name)
 }
@@ -50,19 +50,29 @@ pub fn attach(edit tx: Transaction, names: [Str], record: Record) {
       and added.name == names.last()
   }
 
-  (parent, name) = split_last(names)
-  var trail = open_to_add(edit tx, parent, name)
-  trail.directory.add(edit tx, Record { ..record, name })
-  trail.save(edit tx)
+  reserve(edit tx, names).fill(edit tx, record)
 }
 
-// Opens the directory that a new name will go in, and fails if the name is taken.
-pub fn open_to_add(edit tx: Transaction, parent: [Str], name: Str) -> Trail {
+// A name that's free, with the trail to its directory.
+pub unique type Vacancy { trail: Trail, name: Str }
+
+pub spec fn Vacancy.starts_at(self, root: Record) -> Bool { @trail.starts_at(root) }
+
+// Fails if the path's last name is taken. The transaction can't commit until it's filled.
+pub fn reserve(edit tx: Transaction, names: [Str]) -> Vacancy {
   proved require not tx.is_root_out
 
+  (parent, name) = split_last(names)
   var trail = Trail.open(edit tx, parent)
   if trail.directory.find(edit tx.view, name) is not none { fail Error.exists }
-  trail
+  Vacancy { trail, name }
+}
+
+pub fn Vacancy.fill(take self, edit tx: Transaction, record: Record) {
+  proved require @starts_at(tx.root)
+
+  @trail.directory.add(edit tx, Record { ..record, name: @name })
+  (take @trail).save(edit tx)
 }
 
 // Takes a record out of its directory, and leaves its blocks in use.
@@ -137,20 +147,5 @@ pub fn edit_record(
     none => trail.directory.add(edit tx, record)
   }
 
-  trail.save(edit tx)
-}
-
-// `listed` is the directory as it was when the records were read from it.
-pub fn replace_records(edit tx: Transaction, names: [Str], listed: Record, all: [Record]) {
-  proved require not tx.is_root_out
-  claim if succeeds { not tx.is_root_out }
-  claim before Trail.save(trail, _) {
-    last Directory.replace_all(directory, _, listed, all) returned _
-      and identical(trail.directory, directory)
-      and directory.record == listed
-  }
-
-  var trail = Trail.open(edit tx, names)
-  trail.directory.replace_all(edit tx, listed, all)
   trail.save(edit tx)
 }

@@ -274,23 +274,23 @@ fn used_slots(node: [u8]) -> List<Int> {
 }
 
 // Takes a tree apart into trees of 1 GiB each, without copying any data.
-pub fn split(edit tx: Transaction, tree: Tree, size: Size) -> List<Part> {
-  var parts = List.filled_by(size.ceil_div(part_size), at => Part {
+pub fn split(edit tx: Transaction, tree: Tree, size: Size) -> List<Piece> {
+  var pieces = List.filled_by(size.ceil_div(part_size), at => Piece {
     size: min(part_size, size - at * part_size),
   })
 
-  deal_out(edit tx, tree, 0, edit parts)
-  parts
+  deal_out(edit tx, tree, 0, edit pieces)
+  pieces
 }
 
-pub data Part { size: Int, tree: Tree = Tree {} }
+pub data Piece { size: Int, tree: Tree = Tree {} }
 
-fn deal_out(edit tx: Transaction, tree: Tree, position: Int, edit parts: [Part]) {
+fn deal_out(edit tx: Transaction, tree: Tree, position: Int, edit pieces: [Piece]) {
   if tree.root.is_hole() { return }
 
   if tree.height <= part_height {
-    if position >= parts.size { fail Error.damaged("a file has blocks past its end") }
-    parts[position].tree = tree
+    if position >= pieces.size { fail Error.damaged("a file has blocks past its end") }
+    pieces[position].tree = tree
     return
   }
 
@@ -298,17 +298,17 @@ fn deal_out(edit tx: Transaction, tree: Tree, position: Int, edit parts: [Part])
   tx.free_block(tree.root)
   for slot in 0..fanout {
     // allow(may-not-terminate): each call is one level lower, in a tree of at most five.
-    deal_out(edit tx, subtree(node, slot, tree.height), position * fanout + slot, edit parts)
+    deal_out(edit tx, subtree(node, slot, tree.height), position * fanout + slot, edit pieces)
   }
 }
 
-// Undoes `split`. It reads nothing, and only adds the blocks that lead down to the parts.
-pub fn join(edit tx: Transaction, parts: [Tree]) -> Tree {
-  require 1 <= parts.size <= max_size / part_size
+// Undoes `split`. It reads nothing, and only adds the blocks that lead down to the pieces.
+pub fn join(edit tx: Transaction, pieces: [Tree]) -> Tree {
+  require 1 <= pieces.size <= max_size / part_size
 
-  if parts.any(part => part.height > part_height) { fail Error.damaged("a part is too tall") }
+  if pieces.any(piece => piece.height > part_height) { fail Error.damaged("a part is too tall") }
 
-  var level = copy parts
+  var level = copy pieces
   for height in part_height + 1..=max_height {
     level = level.chunks(fanout).map(children => tie(edit tx, children, height))
   }

@@ -80,8 +80,8 @@ test "a tree that's split and joined is as it was, and takes the same room" (cho
   tx.commit()
   tx = Transaction.begin(:first)
   used = tx.view.header.used_blocks
-  parts = split(edit tx, tree, max_size)
-  joined = join(edit tx, parts.map(part => part.tree))
+  pieces = split(edit tx, tree, max_size)
+  joined = join(edit tx, pieces.map(piece => piece.tree))
   expect offsets.map(offset => bytes_at(edit tx.view, joined, offset, 1)) == before
   tx.commit()
   expect View.open(:first).header.used_blocks == used
