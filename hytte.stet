@@ -16,11 +16,15 @@ import ./failure
 import ./layout/features { Flags, can_preserve, can_understand }
 import ./layout/fields
 import ./layout/records { Record }
+import ./storage/blocks
 import ./storage/headers
 import ./storage/space { Space }
 import ./storage/transactions { DueIndex, Transaction, is_cleared_to_write }
 import ./storage/views { View }
 import ./driver/indexes
+
+// Nothing but storage/blocks.stet calls the card.
+claim never uses Card except [blocks.count_on_card, blocks.read_into, blocks.write, blocks.flush]
 
 // These cover any call that's added later. All that writes is a format or a transaction, and a
 // transaction is only begun where `read_only` is checked.
@@ -37,8 +41,8 @@ claim never uses Transaction.begin except [Volume.begin]
 // Apart from the headers and the bitmap, all that's read goes through a view, which stays on the
 // volume.
 claim never uses Card.read except [
-  headers.read,
-  headers.read_either,
+  headers.read_for_change,
+  headers.read_for_question,
   headers.format,
   Space.load,
   View.read_block,
@@ -121,10 +125,10 @@ pub fn mount(generation: Generation, read_only: Bool = false) -> Volume fails Er
   }
 
   claim if succeeds {
-    last headers.read_either returned header and can_understand(generation, header.flags)
+    last headers.read_for_question returned header and can_understand(generation, header.flags)
   }
 
-  _ = headers.read_either(generation)
+  _ = headers.read_for_question(generation)
   Volume { generation, read_only }
 }
 
@@ -132,13 +136,13 @@ pub fn mount(generation: Generation, read_only: Bool = false) -> Volume fails Er
 pub fn access(generation: Generation) -> Access fails Error uses Card {
   claim never uses Card.write
   claim if succeeds {
-    last headers.readable_copies returned copies
+    last headers.at_least_one_copy returned copies
       and headers.copy_that_counts(copies) is some(block)
       and (result is :read_write) == can_preserve(generation, headers.flags_in(block))
       and (result is :refused) == not can_understand(generation, headers.flags_in(block))
   }
 
-  header = headers.read_either(generation) catch :refused { return :refused }
+  header = headers.read_for_question(generation) catch :refused { return :refused }
   header.flags.access_for(generation)
 }
 

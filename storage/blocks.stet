@@ -15,6 +15,8 @@ pub fn is_sealed(block: [u8]) -> Bool { block.load_le32(seal_at) == checksum(blo
 
 pub fn zeros(count: Int) -> List<u8> { List.filled(count * block_size, u8(0)) }
 
+pub fn count_on_card() -> Size { Card.block_count() }
+
 pub fn read(first_block: Size, count: Size) -> List<u8> {
   var bytes = zeros(count)
   read_into(first_block, edit bytes)

@@ -40,7 +40,7 @@ pub data Header {
 pub data Found { header: Header, lagging_copy: Size? }
 
 // A change needs both copies, since one that can't be read may be the newer.
-pub fn read(generation: Generation) -> Found {
+pub fn read_for_change(generation: Generation) -> Found {
   claim if succeeds { can_understand(generation, result.header.flags) }
   claim if succeeds {
     last Card.read(0, copies) returned :done
@@ -54,42 +54,48 @@ pub fn read(generation: Generation) -> Found {
       and not can_understand(generation, flags_in(block))
   }
 
-  copies = read_copies()
-  bytes = newest_intact(copies) else fail Error.not_formatted
-  lagging_copy = copies.chunks(block_size).list().find_where(other => other != bytes)
-  Found { header: decode_for(generation, bytes), lagging_copy }
+  copies = both_copies()
+  Found { header: header_that_counts(generation, copies), lagging_copy: lagging_copy_in(copies) }
 }
 
 // A question makes do with one copy, if the card can't read the other.
-pub fn read_either(generation: Generation) -> Header {
+pub fn read_for_question(generation: Generation) -> Header {
   claim if succeeds { can_understand(generation, result.flags) }
   claim if succeeds {
-    last readable_copies returned copies
+    last at_least_one_copy returned copies
       and copy_that_counts(copies) is some(block)
       and holds(block, result)
   }
 
   claim if fails :refused {
-    last readable_copies returned copies
+    last at_least_one_copy returned copies
       and copy_that_counts(copies) is some(block)
       and not can_understand(generation, flags_in(block))
   }
 
-  copies = readable_copies()
-  decode_for(generation, newest_intact(copies) else fail Error.not_formatted)
+  header_that_counts(generation, at_least_one_copy())
 }
 
-fn decode_for(generation: Generation, bytes: [u8]) -> Header {
+// Fails unless this generation may read the volume.
+fn header_that_counts(generation: Generation, copies: [u8]) -> Header {
+  bytes = newest_intact(copies) else fail Error.not_formatted
+
   // The flags come first, since a feature that this driver lacks may lay the rest out differently.
   flags = decode_flags(bytes)
   if flags.access_for(generation) is :refused { fail Error.refused }
 
   header = decode(bytes, flags)
-  if not (min_blocks <= header.block_count <= min(max_blocks, Card.block_count())) {
+  if not (min_blocks <= header.block_count <= min(max_blocks, blocks.count_on_card())) {
     fail Error.damaged("the volume doesn't fit the card")
   }
 
   header
+}
+
+fn lagging_copy_in(copies: [u8]) -> Size? {
+  first = copies[..block_size]
+  if first == copies[block_size..] { return none }
+  if newest_intact(copies) == first { 1 } else { 0 }
 }
 
 // Has to come before a change, which may overwrite blocks that the lagging copy leads to.
@@ -124,26 +130,26 @@ pub fn write(header: Header) {
 pub fn format(flags: Flags) {
   claim before Card.write(_, _) { card_has_no_volume() }
 
-  block_count = Card.block_count()
+  block_count = blocks.count_on_card()
   if not (min_blocks <= block_count <= max_blocks) { fail Error.unsupported_card_size }
-  if newest_intact(read_copies()) is not none { fail Error.already_formatted }
+  if newest_intact(both_copies()) is not none { fail Error.already_formatted }
 
   write(Header { flags, block_count: u32(block_count) })
 }
 
-fn read_copies() -> List<u8> {
-  if Card.block_count() < header_copies { fail Error.not_formatted }
+fn both_copies() -> List<u8> {
+  if blocks.count_on_card() < header_copies { fail Error.not_formatted }
   blocks.read(0, header_copies)
 }
 
 // Has zeros in place of a copy that the card can't read.
-fn readable_copies() -> List<u8> {
+fn at_least_one_copy() -> List<u8> {
   claim if succeeds {
     (last Card.read(0, copies) returned :done and copies == result)
       or (result.size == 8192 and is_as_read(0, result[..4096]) and is_as_read(1, result[4096..]))
   }
 
-  read_copies() catch :card_failed {
+  both_copies() catch :card_failed {
     copies = read_or_zeros(0) + read_or_zeros(1)
 
     // The copy that couldn't be read may be intact, so this doesn't show that there's no volume.

@@ -3,9 +3,9 @@ import ../device { MemoryCard }
 with Card = MemoryCard.new(16)
 
 test "a card is formatted once" {
-  expect read(:first) fails :not_formatted
+  expect read_for_change(:first) fails :not_formatted
   format(Flags { optional: 6 })
-  expect read(:first) == Found {
+  expect read_for_change(:first) == Found {
     header: Header { flags: Flags { optional: 6 }, block_count: 16 },
     lagging_copy: none,
   }
@@ -16,7 +16,7 @@ test "a card is formatted once" {
 test "a card of an unsupported size isn't formatted" {
   with Card = MemoryCard.new(each(0, 15, max_blocks + 1)) {
     expect format(Flags {}) fails :unsupported_card_size
-    expect read(:third) fails :not_formatted
+    expect read_for_change(:third) fails :not_formatted
   }
 }
 
@@ -34,7 +34,7 @@ test "every part of a header reads back" {
   header.spare.fill(8)
   header.page_sides.fill(9)
   write(header)
-  expect read(:third).header == header
+  expect read_for_change(:third).header == header
 }
 
 test "the newer copy counts, unless it's torn" {
@@ -42,14 +42,16 @@ test "the newer copy counts, unless it's torn" {
   block = each(0, 1)
   var newer = Header { sequence: 1, flags: Flags {}, block_count: 16 }.encode()
   blocks.write(block, newer)
-  expect read(:first).header.sequence == 1 and read(:first).lagging_copy == 1 - block
+  expect read_for_change(:first).header.sequence == 1
+    and read_for_change(:first).lagging_copy == 1 - block
 
   newer[3000] ^= 1
   blocks.write(block, newer)
-  expect read(:first).header.sequence == 0
+  expect read_for_change(:first).header.sequence == 0
 
-  read(:first).mend()
-  expect read(:first).header.sequence == 0 and read(:first).lagging_copy is none
+  read_for_change(:first).mend()
+  expect read_for_change(:first).header.sequence == 0
+    and read_for_change(:first).lagging_copy is none
 }
 
 test "a header with a new layout is refused, and isn't mistaken for damage or a blank card" {
@@ -57,7 +59,7 @@ test "a header with a new layout is refused, and isn't mistaken for damage or a 
   bytes[block_count_at..].fill(0xff)
   blocks.seal(edit bytes)
   blocks.write(0, bytes)
-  expect read(:third) fails :refused
+  expect read_for_change(:third) fails :refused
   expect format(Flags {}) fails :already_formatted
 }
 
@@ -83,5 +85,5 @@ test "a header is laid out as FORMAT.md says" {
 
 test "the root has to be a directory" {
   write(Header { flags: Flags {}, block_count: 16, root: Record { kind: :file, name: "" } })
-  expect read(:first) fails :damaged("the root isn't a directory")
+  expect read_for_change(:first) fails :damaged("the root isn't a directory")
 }

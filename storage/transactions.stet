@@ -37,7 +37,7 @@ pub fn Transaction.begin(generation: Generation) -> Transaction {
   claim before blocks.write(_, _) { is_cleared_to_write(generation) }
   claim if succeeds { is_cleared_to_write(generation) }
   claim if succeeds {
-    last headers.read returned found
+    last headers.read_for_change returned found
       and result.view.header == found.header
       and result.view.generation == generation
       and result.root == found.header.root
@@ -46,7 +46,7 @@ pub fn Transaction.begin(generation: Generation) -> Transaction {
       and result.caller_tag is none
   }
 
-  found = headers.read(generation)
+  found = headers.read_for_change(generation)
   header = found.header
   if header.flags.access_for(generation) is not :read_write { fail Error.read_only }
 
@@ -63,12 +63,12 @@ pub fn Transaction.begin(generation: Generation) -> Transaction {
 // Both copies of the header were read during this call, and when they were last read, it had no
 // feature that this generation can't preserve.
 pub spec fn is_cleared_to_write(generation: Generation) -> Bool {
-  last headers.read returned found and can_preserve(generation, found.header.flags)
+  last headers.read_for_change returned found and can_preserve(generation, found.header.flags)
 }
 
 // An edit doesn't read the header again, so it writes under the flags that let it begin. Claiming
 // this spares the proof of each call a long search through the edit's code.
-pub spec fn keeps_its_header() -> Bool { headers.read never called }
+pub spec fn keeps_its_header() -> Bool { headers.read_for_change never called }
 
 pub fn Transaction.turn_on(edit self, feature: Feature) { @flags.add(feature) }
 

@@ -31,7 +31,7 @@ pub fn View.new(generation: Generation, take header: Header) -> View {
 }
 
 pub fn View.open(generation: Generation) -> View {
-  View.new(generation, headers.read_either(generation))
+  View.new(generation, headers.read_for_question(generation))
 }
 
 // Whether the volume has the feature turned on, and this driver knows it.

@@ -66,7 +66,9 @@ test "a photo whose partly filled last block has decayed is replaced, but not wr
 }
 
 // The copy that counts. The card has to have just one page.
-fn bitmap_block() -> Int { 2 + Int(headers.read(:third).header.page_sides[0]) }
+fn bitmap_block() -> Int {
+  2 + Int(headers.read_for_change(:third).header.page_sides[0])
+}
 
 test "a card with a decayed bitmap is read but not changed, until it's formatted afresh"
     with Card = TestCard { size: 2000 } {
@@ -142,7 +144,7 @@ test "a forged file can't make a copy endless" with Card = TestCard { size: 4000
 
 // Has the bitmap show a block as free, and hand it out next.
 fn offer_as_free(block: Int) {
-  header = headers.read(:third).header
+  header = headers.read_for_change(:third).header
   page = bitmap_block()
   bit = block - 4
   var bits = blocks.read(page, 1)

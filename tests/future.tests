@@ -8,11 +8,11 @@ import ./forgery { forge_record }
 import ./helpers { picture }
 
 pub fn set_flags(flags: Flags) {
-  headers.write(Header { ..headers.read(:third).header, flags })
+  headers.write(Header { ..headers.read_for_change(:third).header, flags })
 }
 
 pub fn fill_spare_bytes(byte: u8) {
-  var header = headers.read(:third).header
+  var header = headers.read_for_change(:third).header
   header.spare.fill(byte)
   headers.write(header)
 }

@@ -57,7 +57,7 @@ test "a full card keeps five blocks free, and as many as its directories take" {
 // Leaves only the room that the directories take and `spare` blocks more, as earlier drivers did.
 // The rest goes to fields of the root.
 fn use_up_reserve(spare: Int) {
-  var header = headers.read(:third).header
+  var header = headers.read_for_change(:third).header
   var free = Space.new(header), tag: u16 = 0x9000
   while free.available > header.directory_blocks + spare {
     block = free.allocate(1).first
