@@ -63,6 +63,10 @@ fn Directory.note_added(edit self, edit tx: Transaction, name: [u8], block: Size
 }
 
 fn Directory.note_removed(edit self, edit tx: Transaction, name: [u8], block: Size) {
+  claim @contents() == (old self).contents()
+  claim if old tx.holds_every_block { Card.write never called }
+  claim before Card.write(_, _) { keeps_its_header() }
+
   @index.note_removed(edit tx, name, block)
   if edit @hints is some(hints) { _ = hints.swap_remove(name) }
 }
