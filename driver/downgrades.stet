@@ -38,7 +38,7 @@ pub fn downgrade(edit tx: Transaction, target: Generation) -> List<Split> {
 
     var trail = opened.take() else Trail.open(edit tx, [])
     trail.move_to(edit tx, walk.names)
-    var splitter = Splitter.new(walk.path(), visit.children, earlier_splits: all.size)
+    var splitter = Splitter.new(walk.path, visit.children, earlier_splits: all.size)
     rewrite_directory(edit tx, edit trail.directory, visit, target, edit splitter)
     all.append(splitter.into_splits())
     opened = trail

@@ -26,12 +26,9 @@ pub data SplitFile { path: Text, parts: List<Text>, part_count: Size, readiness:
 pub fn survey(edit view: View) -> List<SplitFile> {
   var found = List<SplitFile>(), walk = Walk.new(view.header.root)
   while walk.next(edit view) is some(Visit { children, .. }) {
-    all_parts = parts_among(children)
-    if all_parts.is_empty() { continue }
-
-    path = walk.path()
+    path = walk.path
     names = Set.of(children.map(child => copy child.name))
-    for origin, present in all_parts.group_by(part => part.note.origin) {
+    for origin, present in parts_among(children).group_by(part => part.note.origin) {
       found.push(SplitFile {
         path: "{path}/{origin.name}",
         parts: present.map(part => "{path}/{part.record.name}"),

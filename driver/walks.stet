@@ -5,9 +5,11 @@ import ../layout/records { Record }
 import ../storage/views { View }
 import ./directories
 
+// `names` and `path` both lead to the directory that was last listed.
 pub type Walk {
-  pub readonly names: List<Text> = [],  // They lead to the directory that was last listed.
-  pending: List<(Size, Record)>,        // Each with the number of names that lead to it.
+  pub readonly names: List<Text> = [],
+  pub readonly path: Text = "",   // The root's is "", and any other begins with a slash.
+  pending: List<(Size, Record)>,  // Each with the number of names that lead to it.
   visited: Set<u32> = Set(),
 }
 
@@ -21,11 +23,7 @@ pub fn Walk.next(edit self, edit view: View) -> Visit? {
   if @visited.has(directory.tree.root.block) { fail Error.damaged("a directory is in two places") }
   @visited.add(directory.tree.root.block)
 
-  // The walk goes depth first, so the names that lead to the parent are still there.
-  if depth > 0 {
-    @names.truncate(depth - 1)
-    @names.push(directory.name)
-  }
+  if depth > 0 { @step_to(depth, directory.name) }
 
   children = directories.children_of(edit view, directory)
   for child in children {
@@ -35,7 +33,12 @@ pub fn Walk.next(edit self, edit view: View) -> Visit? {
   Visit { directory, children }
 }
 
-// Of the directory that was last listed. The root's is "", and any other begins with a slash.
-pub fn Walk.path(self) -> Text {
-  if @names.is_empty() { "" } else { "/{@names.join("/")}" }
+// The walk goes depth first, so the names that lead to the parent are still there.
+fn Walk.step_to(edit self, depth: Size, name: Str) {
+  while @names.size >= depth and @names.pop() is some(left) {
+    @path.truncate(@path.size - left.size - 1)
+  }
+
+  @names.push(name)
+  @path.add("/{name}")
 }
