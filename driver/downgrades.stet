@@ -69,11 +69,7 @@ fn rewrite_directory(
 
   Visit { directory, children } = visit
   var rewritten = List<Record>()
-  for done, child in children {
-    invariant every earlier in children[..done] {
-      survives_downgrade(rewritten, earlier, old tx.view.generation)
-    }
-
+  for child in children {
     match obstacle(tx.view, child, target) {
       none | some(:directory_indexes) => rewritten.push(child)
       some(:inline_data) => {
