@@ -14,6 +14,8 @@ pub spec fn is_block_of(block: [u8], packed: [u8]) -> Bool {
 }
 
 pub fn packed_in(block: [u8]) -> [u8] {
+  require block.size == block_size
+
   size = Int(block.load_le16(0))
   if not (1 <= size <= room_in_block) { fail Error.damaged("a directory's block is malformed") }
   block[records_at..records_at + size]
@@ -21,6 +23,8 @@ pub fn packed_in(block: [u8]) -> [u8] {
 
 // `block` has to start as zeros.
 pub fn store(packed: [u8], edit block: [u8]) {
+  require packed.size <= room_in_block and block.size == block_size
+
   block.store_le16(0, u16(packed.size))
   block[records_at..records_at + packed.size].copy_from(packed)
 }

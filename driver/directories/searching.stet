@@ -131,9 +131,8 @@ fn Directory.scan_until_bad_block(
     count = min(blocks_per_request, @block_count - first)
     trees.read(edit view, @tree, first * block_size, edit buffer[..count * block_size])
     for at in 0..count {
-      if search(first + at, packing.packed_in(buffer[at * block_size..])) is some(slot) {
-        return slot
-      }
+      packed = packing.packed_in(buffer[at * block_size..][..block_size])
+      if search(first + at, packed) is some(slot) { return slot }
     }
   }
 
