@@ -40,7 +40,7 @@ fn split_last(names: [Str]) -> ([Str], Str) {
 
 // Gives the record the path's last name, which has to be free.
 pub fn attach(edit tx: Transaction, names: [Str], record: Record) {
-  require names.all(name => name.size <= max_name_size)
+  require if names.last() is some(name) { name.size <= max_name_size }
   proved require not tx.is_root_out
   claim if succeeds { not tx.is_root_out }
   claim before Card.write(_, _) { keeps_its_header() }
